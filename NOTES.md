@@ -1,0 +1,21 @@
+# Notes
+
+## Open questions
+- **What is a stand-in session?** The spec names no browser or app. Here it's a simulated session
+  of an app that a JSON file describes, and its pictures are SVG. A redesign is an edit of that file.
+- **Is one action that fails in two branches one broken step, or two?** Here it's two: a step is an
+  action together with all the actions that lead up to it.
+- **What if a step works in one session and then breaks in another?** Here it's broken, and all the
+  old pictures beneath it stay, even those that had been retaken already.
+- **How far is a declared undo trusted?** Here it has to bring back the very screen that was there
+  before. One that does, but leaves something behind on another screen, can't be noticed.
+
+## Rules that must always hold
+1. A picture shows my recipe and nothing else: it's taken only when the session's actions, less
+   those undone, exactly match the recipe.
+2. No picture shows a screen that's still loading or moving.
+3. A session that timed out mid-action, or got lost in any other way, is reset before it's used again.
+4. A broken step never costs me an old picture: all those beneath it stay as they were.
+5. I'm told about each broken step once, however many recipes and sessions run into it.
+6. No picture is forgotten: each is reported as new, as unchanged, or beneath a broken step.
+7. A crash or a full disk leaves each picture whole, either the old one or the new one.
