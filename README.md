@@ -1,0 +1,3 @@
+# retake
+
+Retakes a manual's screenshots.

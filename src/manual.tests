@@ -1,0 +1,60 @@
+test "a manual has pictures, recipes, undos and comments" {
+  manual = parse("""
+    # The settings chapter
+    undo click Settings -> back
+    undo fill Name = Ada -> fill Name =
+
+    picture home
+    picture profile_2
+      click Settings
+
+      # The label has a space in it.
+      click Edit profile
+      fill Name =  a = b
+      back
+    """)
+  expect manual.pictures == [
+    Picture { name: "home", recipe: [] },
+    Picture {
+      name: "profile_2",
+      recipe: [:click("Settings"), :click("Edit profile"), :fill("Name", "a = b"), :back],
+    },
+  ]
+  expect manual.undos.size == 2
+  expect manual.undos.get(:click("Settings")) == Action.back
+  expect manual.undos.get(:fill("Name", "Ada")) == Action.fill("Name", "")
+}
+
+test "a byte-order mark, tabs and CR LF are accepted" {
+  expect parse("\u{feff}picture a\r\n\tback\r\n").pictures
+    == [Picture { name: "a", recipe: [:back] }]
+}
+
+fn mistake_in(text: Str) -> (Int, Problem)? {
+  _ = parse(text) catch mistake { return (mistake.line_number, mistake.problem) }
+  none
+}
+
+test mistake_in {
+  ""                                        => none
+  "click Settings"                          => (1, :unknown_line)
+  "picture a\n  clack Settings"             => (2, :unknown_action)
+  "picture a\n  click"                      => (2, :unknown_action)
+  "picture a\n  fill Name"                  => (2, :unknown_action)
+  "picture a\n  fill = Ada"                 => (2, :unknown_action)
+  "picture a\n  back twice"                 => (2, :unknown_action)
+  "  back"                                  => (1, :stray_action)
+  "picture a\nundo click A -> back\n  back" => (3, :stray_action)
+  "picture"                                 => (1, :bad_name)
+  "picture Home"                            => (1, :bad_name)
+  "picture ../home"                         => (1, :bad_name)
+  "picture a\n\npicture a"                  => (3, :repeated_name)
+  "undo click A"                            => (1, :bad_undo)
+  "undo click A -> B -> back"               => (1, :bad_undo)
+  "undo click A -> back\nundo click A -> click Close" => (2, :repeated_undo)
+}
+
+test "an action is shown as it's written" {
+  text = each("click Save all", "fill Name = Ada", "fill Name =", "back")
+  expect "{parse_action(text)}" == text
+}
