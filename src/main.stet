@@ -3,8 +3,9 @@ import cli
 import io
 import system
 import ./manual { Manual }
+import ./tree { Tree }
 
-// Checks a manual's recipes.
+// Lists a manual's pictures in the order to take them.
 data Options {
   manual: cli.File,  // the pictures and their recipes
 }
@@ -27,6 +28,6 @@ fn main() -> u8 {
     return io.report(2, "retake: {system.unquoted_line(e.message)}")
   }
 
-  Console.print(book.pictures.size.with_noun("picture", "pictures"))
+  for picture in Tree.merge(book.pictures).tour(book.undos) { Console.print(picture.name) }
   0
 }

@@ -11,7 +11,7 @@ fn refusal(message: Str) -> CommandResult {
 
 test "a manual is read, or refused with the line that's wrong" with scenarios {
   with_tool(() => {
-    expect run_command("manual") == CommandResult { stdout: "1 picture\n" }
+    expect run_command("manual") == CommandResult { stdout: "home\n" }
     expect run_command("absent") == refusal("absent: no such file or folder")
 
     write_file("manual", "picture a\npicture a\n")

@@ -3,4 +3,4 @@
 set -e
 
 printf 'picture home\n' > manual
-test "$("$PROGRAM" manual)" = "1 picture"
+test "$("$PROGRAM" manual)" = "home"
