@@ -1,0 +1,111 @@
+// One live session, and what's known of its state. Nothing else calls the browser.
+import tasks
+import ./browser { Browser, SessionId }
+import ./manual { Action }
+
+// A screen has to look the same at the start of the settling time and after each of these parts.
+const settling_parts = 4
+
+pub data Patience {
+  timeout: Duration,  // for an action or a reset to be answered, and then for its screen to settle
+  settle: Duration,   // how long a screen has to stay still
+}
+
+pub type Trouble = refused(reason: Text) | timed_out | unsettled | gone | not_restored
+
+pub Trouble is Shown {
+  fn text(self) -> Text {
+    match self {
+      :refused(reason) => reason
+      :timed_out => "it timed out"
+      :unsettled => "the screen didn't settle"
+      :gone => "the session crashed"
+      :not_restored => "it didn't bring back the screen"
+    }
+  }
+}
+
+// `screens` has the settled screen of the fresh account, and the one after each action.
+type Trail { actions: List<Action>, screens: List<Text> }
+  claim @screens.size == @actions.size + 1
+
+// The trail is none while the session is lost. Each method takes it out before it calls the
+// browser, and only puts it back once all has gone well, so any trouble leaves the session lost.
+pub type Session { id: SessionId, patience: Patience, trail: Trail? = none }
+
+// A session is lost until its first reset.
+pub fn Session.new(seat: Size, patience: Patience) -> Session {
+  Session { id: SessionId { seat, generation: 0 }, patience }
+}
+
+// Returns the actions since the last reset, less those undone, or none if the session is lost.
+pub fn Session.actions(self) -> [Action]? {
+  trail = try @trail
+  trail.actions[..]
+}
+
+pub fn Session.reset(edit self) {
+  @trail = none
+  @id.generation += 1
+  :ready =
+    tasks.limit_waits(@patience.timeout, () => Browser.reset(@id)) else fail Trouble.timed_out
+  @trail = Trail { actions: [], screens: [settled_screen(@id, @patience)] }
+}
+
+pub fn Session.perform(edit self, action: Action) {
+  var trail = @trail.take() else panic("a lost session has to be reset first")
+  send(@id, action, @patience.timeout)
+  screen = settled_screen(@id, @patience)
+  @trail = Trail { actions: trail.actions + [action], screens: trail.screens + [screen] }
+}
+
+// Undoes the latest action by another. A redesign may have changed what that one does, so it only
+// counts if it brings back the earlier screen.
+pub fn Session.undo(edit self, by: Action) {
+  var trail = @trail.take() else panic("a lost session has to be reset first")
+  send(@id, by, @patience.timeout)
+  screen = settled_screen(@id, @patience)
+
+  Trail { actions, screens } = take trail
+  left = actions.size - 1
+  if screen != screens[left] { fail Trouble.not_restored }
+  @trail = Trail { actions: actions[..left], screens: screens[..left + 1] }
+}
+
+// The picture is the very frame that settled, since a later one could have moved again.
+pub fn Session.take_picture(self, recipe: [Action]) -> Text {
+  require @actions() == recipe
+
+  trail = @trail else panic("a lost session has no picture")
+  trail.screens[recipe.size]
+}
+
+fn send(id: SessionId, action: Action, timeout: Duration) {
+  match tasks.limit_waits(timeout, () => Browser.act(id, action)) {
+    :done => {}
+    :refused(reason) => fail Trouble.refused(reason)
+    :gone => fail Trouble.gone
+    :timed_out | :canceled | :malformed => fail Trouble.timed_out
+  }
+}
+
+fn settled_screen(id: SessionId, patience: Patience) -> Text {
+  tasks.limit_waits(patience.timeout, () => watch_until_still(id, patience.settle))
+}
+
+fn watch_until_still(id: SessionId, settle: Duration) -> Text {
+  var previous: Text? = none, still_parts = 0
+  loop {
+    frame = match Browser.look(id) {
+      :shows(shown) => shown
+      :gone => fail Trouble.gone
+      :timed_out | :canceled | :malformed => fail Trouble.unsettled
+    }
+
+    still_parts = if not frame.is_loading and previous == frame.image { still_parts + 1 } else { 0 }
+    if still_parts == settling_parts { return frame.image }
+
+    previous = if frame.is_loading { none } else { frame.image }
+    if tasks.sleep(settle / settling_parts) is not :woke { fail Trouble.unsettled }
+  }
+}
