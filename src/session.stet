@@ -31,7 +31,7 @@ type Trail { actions: List<Action>, screens: List<Text> }
 
 // The trail is none while the session is lost. Each method takes it out before it calls the
 // browser, and only puts it back once all has gone well, so any trouble leaves the session lost.
-pub type Session { id: SessionId, patience: Patience, trail: Trail? = none }
+pub type Session { pub readonly id: SessionId, patience: Patience, trail: Trail? = none }
 
 // A session is lost until its first reset.
 pub fn Session.new(seat: Size, patience: Patience) -> Session {
@@ -44,7 +44,24 @@ pub fn Session.actions(self) -> [Action]? {
   trail.actions[..]
 }
 
+// The screen that the session last settled on.
+spec fn Session.is_showing(self, image: Text) -> Bool {
+  @trail is some(trail) and trail.screens.last() == image
+}
+
 pub fn Session.reset(edit self) {
+  claim @id.seat == old @id.seat and @id.generation > old @id.generation
+  claim if fails { @actions() is none }
+  claim if succeeds {
+    Browser.reset(id: @id) returned :ready and @actions() is some(actions) and actions.is_empty()
+  }
+
+  claim if succeeds {
+    last settled_screen(id: @id) returned image and @is_showing(image)
+  }
+
+  claim Browser.act never called
+
   @trail = none
   @id.generation += 1
   :ready =
@@ -53,7 +70,25 @@ pub fn Session.reset(edit self) {
 }
 
 pub fn Session.perform(edit self, action: Action) {
-  var trail = @trail.take() else panic("a lost session has to be reset first")
+  proved require @actions() is not none
+  claim @id == old @id
+  claim before Browser.act(id, sent) { id == old @id and sent == action }
+  claim Browser.act.calls.size == 1
+  claim if fails { @actions() is none }
+  claim if succeeds {
+    Browser.act returned :done
+      and (old self).actions() is some(earlier)
+      and @actions() is some(actions)
+      and actions == earlier + [action]
+  }
+
+  claim if succeeds {
+    last settled_screen(id: @id) returned image and @is_showing(image)
+  }
+
+  claim before settled_screen(_, _) { Browser.act returned :done }
+
+  trail = @trail.take() else panic("a lost session has to be reset first")
   send(@id, action, @patience.timeout)
   screen = settled_screen(@id, @patience)
   @trail = Trail { actions: trail.actions + [action], screens: trail.screens + [screen] }
@@ -62,7 +97,25 @@ pub fn Session.perform(edit self, action: Action) {
 // Undoes the latest action by another. A redesign may have changed what that one does, so it only
 // counts if it brings back the earlier screen.
 pub fn Session.undo(edit self, by: Action) {
-  var trail = @trail.take() else panic("a lost session has to be reset first")
+  proved require @actions() is some(done) and not done.is_empty()
+  claim @id == old @id
+  claim before Browser.act(id, sent) { id == old @id and sent == by }
+  claim Browser.act.calls.size == 1
+  claim if fails { @actions() is none }
+  claim if succeeds {
+    Browser.act returned :done
+      and (old self).actions() is some(earlier)
+      and @actions() is some(actions)
+      and actions == earlier[..earlier.size - 1]
+  }
+
+  claim if succeeds {
+    last settled_screen(id: @id) returned image and @is_showing(image)
+  }
+
+  claim before settled_screen(_, _) { Browser.act returned :done }
+
+  trail = @trail.take() else panic("a lost session has to be reset first")
   send(@id, by, @patience.timeout)
   screen = settled_screen(@id, @patience)
 
@@ -74,7 +127,8 @@ pub fn Session.undo(edit self, by: Action) {
 
 // The picture is the very frame that settled, since a later one could have moved again.
 pub fn Session.take_picture(self, recipe: [Action]) -> Text {
-  require @actions() == recipe
+  proved require @actions() == recipe
+  claim @is_showing(result)
 
   trail = @trail else panic("a lost session has no picture")
   trail.screens[recipe.size]
@@ -90,6 +144,12 @@ fn send(id: SessionId, action: Action, timeout: Duration) {
 }
 
 fn settled_screen(id: SessionId, patience: Patience) -> Text {
+  claim if succeeds {
+    last Browser.look(id: id) returned :shows(frame)
+      and not frame.is_loading
+      and frame.image == result
+  }
+
   tasks.limit_waits(patience.timeout, () => watch_until_still(id, patience.settle))
 }
 
