@@ -1,0 +1,59 @@
+// What the sessions have found out between them.
+import ./manual { Action, Picture, Undos }
+import ./session { Trouble }
+
+// The path ends with the action that failed. It's empty if no fresh account could be had.
+pub data BrokenStep { path: List<Action>, trouble: Trouble }
+
+pub fn BrokenStep.blocks(self, picture: Picture) -> Bool { picture.recipe.starts_with(@path) }
+
+pub data FailedUndo { action: Action, by: Action, trouble: Trouble }
+
+pub type Findings {
+  images: Map<Text, Text> = Map(),  // by the picture's name
+  pub readonly broken: List<BrokenStep> = [],
+  pub readonly failed_undos: List<FailedUndo> = [],
+}
+  // No broken step is listed twice.
+  claim every step in @broken { @broken.count(other => other.path == step.path) == 1 }
+
+pub fn Findings.new() -> Findings { Findings {} }
+
+pub fn Findings.snapshot(self) -> Findings { self }
+
+pub fn Findings.add_image(edit self, name: Str, take image: Text) { @images[name] = image }
+
+pub fn Findings.add_broken(edit self, take step: BrokenStep) {
+  claim @broken.any(known => known.path == (old step).path)
+  claim @broken.starts_with(old @broken)
+
+  if not @broken.any(known => known.path == step.path) { @broken.push(step) }
+}
+
+pub fn Findings.add_failed_undo(edit self, take undo: FailedUndo) {
+  if not @has_failed_undo(undo.action) { @failed_undos.push(undo) }
+}
+
+fn Findings.has_failed_undo(self, action: Action) -> Bool {
+  @failed_undos.any(undo => undo.action == action)
+}
+
+// An undo that has failed once isn't used again.
+pub fn Findings.trusted_undos(self, declared: Undos) -> Undos {
+  var trusted = copy declared
+  for undo in @failed_undos { trusted.swap_remove(undo.action) }
+  trusted
+}
+
+pub fn Findings.is_blocked(self, picture: Picture) -> Bool {
+  @broken.any(step => step.blocks(picture))
+}
+
+// Once the sessions have finished, returns a picture's image, or none if it's beneath a broken
+// step. That goes even for one that was taken before the step broke.
+pub fn Findings.image_of(self, picture: Picture) -> Text? {
+  claim (result is none) == @broken.any(step => picture.recipe.starts_with(step.path))
+
+  if @is_blocked(picture) { return none }
+  some(@images.get(picture.name) else panic("a session skips only what a broken step blocks"))
+}

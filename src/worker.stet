@@ -1,0 +1,53 @@
+// Takes a manual's pictures, by moving a session from each recipe to the next.
+import ./findings { BrokenStep, FailedUndo, Findings }
+import ./manual { Action, Manual, Picture, Undos }
+import ./route
+import ./session { Patience, Session, Trouble }
+import ./tree { Tree }
+
+// A step is broken once it has failed this often on the way to one picture. Every failure loses
+// the session, so each later try starts from a fresh account.
+const max_tries = 3
+
+shared port Found = Findings {
+  add_image,
+  add_broken,
+  add_failed_undo,
+  trusted_undos,
+  is_blocked,
+  snapshot,
+}
+
+pub fn retake_all(book: Manual, patience: Patience) -> Findings {
+  with Found = Findings.new() {
+    var session = Session.new(0, patience)
+    for picture in Tree.merge(book.pictures).tour(book.undos) {
+      retake(edit session, picture, book.undos)
+    }
+
+    Found.snapshot()
+  }
+}
+
+// Goes on until the picture has been taken, or is beneath a broken step.
+fn retake(edit session: Session, picture: Picture, undos: Undos) {
+  var failures = List.filled(picture.recipe.size + 1, 0)  // by the length of the step's path
+  trusted = Found.trusted_undos(undos)
+  while not Found.is_blocked(picture) {
+    match route.next_move(session.actions(), picture.recipe, trusted) {
+      :take_picture => return Found.add_image(picture.name, session.take_picture(picture.recipe))
+      :reset => session.reset() catch trouble { count_failure(edit failures, [], trouble) }
+      :perform(index) => session.perform(picture.recipe[index]) catch trouble {
+        count_failure(edit failures, picture.recipe[..index + 1], trouble)
+      }
+      :undo(action, by) => session.undo(by) catch trouble {
+        Found.add_failed_undo(FailedUndo { action, by, trouble })
+      }
+    }
+  }
+}
+
+fn count_failure(edit failures: [Int], path: [Action], trouble: Trouble) {
+  failures[path.size] += 1
+  if failures[path.size] == max_tries { Found.add_broken(BrokenStep { path, trouble }) }
+}
