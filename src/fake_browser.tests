@@ -56,7 +56,7 @@ pub FakeBrowser is Browser {
 
   fn look(edit self, id: SessionId) -> Browser.look {
     edit tab = @tabs.get(id.seat) else return :gone
-    if tab.generation != id.generation { return :gone }
+    if tab.generation != id.generation or tab.is_spoiled { return :gone }
 
     tab.looks += 1
     if tab.looks <= @loading_looks { return :shows(Frame { image: "loading", is_loading: true }) }

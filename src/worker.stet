@@ -1,8 +1,10 @@
-// Takes a manual's pictures, by moving a session from each recipe to the next.
+// Takes a manual's pictures, with several sessions that each move from one recipe to the next.
+import tasks
 import ./findings { BrokenStep, FailedUndo, Findings }
 import ./manual { Action, Manual, Picture, Undos }
 import ./route
 import ./session { Patience, Session, Trouble }
+import ./shares { Shares }
 import ./tree { Tree }
 
 // A step is broken once it has failed this often on the way to one picture. Every failure loses
@@ -18,12 +20,20 @@ shared port Found = Findings {
   snapshot,
 }
 
-pub fn retake_all(book: Manual, patience: Patience) -> Findings {
-  with Found = Findings.new() {
-    var session = Session.new(0, patience)
-    for picture in Tree.merge(book.pictures).tour(book.undos) {
-      retake(edit session, picture, book.undos)
-    }
+shared port Work = Shares { next }
+
+pub type SessionCount = Int where it >= 1
+
+pub fn retake_all(book: Manual, sessions: SessionCount, patience: Patience) -> Findings {
+  tour = Tree.merge(book.pictures).tour(book.undos)
+  if tour.is_empty() { return Findings.new() }
+
+  seats = min(sessions, tour.size)
+  with Found = Findings.new(), Work = Shares.new(tour, seats) {
+    tasks.each_index(seats, seat => {
+      var session = Session.new(seat, patience)
+      while Work.next(seat) is some(position) { retake(edit session, tour[position], book.undos) }
+    })
 
     Found.snapshot()
   }

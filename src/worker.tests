@@ -1,6 +1,6 @@
 import ./browser { Browser }
 import ./fake_browser { FakeBrowser, Fault, always_fault, patience }
-import ./samples { clicks, manual_of }
+import ./samples { Button, Clicks, Recipes, clicks, generated_manual, manual_of }
 
 with Browser = FakeBrowser.new()
 
@@ -11,13 +11,13 @@ fn images(book: Manual, findings: Findings) -> Text {
 
 test "a session undoes its way from one branch to the next" {
   book = manual_of(["abc", "d", "abd", "", "abd"], undoable: "abcd")
-  expect images(book, retake_all(book, patience)) == "<abc> <d> <abd> <> <abd>"
+  expect images(book, retake_all(book, 1, patience)) == "<abc> <d> <abd> <> <abd>"
   expect Browser.log == "!abc<d<<<d"
 }
 
 test "a session starts over if any action in its way has no undo" {
   book = manual_of(["axb", "ayb"], undoable: "ab")
-  expect images(book, retake_all(book, patience)) == "<axb> <ayb>"
+  expect images(book, retake_all(book, 1, patience)) == "<axb> <ayb>"
   expect Browser.log == "!axb!ayb"
 }
 
@@ -25,7 +25,7 @@ test "after two failures, a session is rebuilt and the picture is still taken" {
   fault = each(Fault.all)
   Browser.faults["ac"] = [fault, fault]
   book = manual_of(["ab", "acd"], undoable: "abcd")
-  findings = retake_all(book, patience)
+  findings = retake_all(book, 1, patience)
   expect images(book, findings) == "<ab> <acd>" and findings.broken.is_empty()
   expect Browser.log == "!ab<c!ac!acd"
 }
@@ -33,7 +33,7 @@ test "after two failures, a session is rebuilt and the picture is still taken" {
 test "a broken step is tried three times, listed once, and blocks only what's beneath it" {
   Browser.faults["ab"] = always_fault(each(Fault.all))
   book = manual_of(["a", "ab", "abc", "abd", "ac", "b"], undoable: "abcd")
-  findings = retake_all(book, patience)
+  findings = retake_all(book, 1, patience)
   expect images(book, findings) == "<a> kept kept kept <ac> <b>"
   expect findings.broken.map(step => step.path) == [clicks("ab")]
   expect Browser.log == "!ab!ab!ab!ac<<b"
@@ -43,19 +43,19 @@ test "failures of different steps don't add up" {
   Browser.faults["a"] = [Fault.hang, Fault.hang]
   Browser.faults["ab"] = [Fault.crash, Fault.crash]
   book = manual_of(["ab"])
-  expect images(book, retake_all(book, patience)) == "<ab>"
+  expect images(book, retake_all(book, 1, patience)) == "<ab>"
 }
 
 test "a step that breaks later blocks even the pictures that were taken beneath it" {
   Browser.faults["a"] = [none, Fault.refuse, Fault.refuse, Fault.refuse]
   book = manual_of(["ab", "ac", "d"])
-  expect images(book, retake_all(book, patience)) == "kept kept <d>"
+  expect images(book, retake_all(book, 1, patience)) == "kept kept <d>"
 }
 
 test "without a fresh account, every picture is kept" {
   Browser.faults[""] = always_fault(:hang)
   book = manual_of(["", "a", "b"])
-  findings = retake_all(book, patience)
+  findings = retake_all(book, 1, patience)
   expect images(book, findings) == "kept kept kept"
   expect findings.broken == [BrokenStep { path: [], trouble: :timed_out }]
 }
@@ -63,9 +63,83 @@ test "without a fresh account, every picture is kept" {
 test "an undo that doesn't work spoils no picture, and isn't used again" {
   Browser.dead_ends.add("ab")
   book = manual_of(["ab", "acb", "ad"], undoable: "abcd")
-  findings = retake_all(book, patience)
+  findings = retake_all(book, 1, patience)
   expect images(book, findings) == "<ab> <acb> <ad>" and findings.broken.is_empty()
   expect findings.failed_undos
     == [FailedUndo { action: :click("b"), by: :back, trouble: :not_restored }]
   expect Browser.log == "!ab<!acb!ad"
+}
+
+test "sessions work at the same time, and no more of them than were asked for" {
+  book = manual_of(["aa", "ab", "ba", "bb", "ca", "cb", "da", "db"], undoable: "abcd")
+  start = Clock.monotonic()
+  expect images(book, retake_all(book, 4, patience)) == "<aa> <ab> <ba> <bb> <ca> <cb> <da> <db>"
+  expect Browser.seats_used() == 4
+
+  // One session would wait for 23 screens.
+  expect Clock.monotonic() - start < patience.settle * 10
+}
+
+test "sessions that run into the same broken step list it once" {
+  Browser.faults["a"] = always_fault(each(Fault.all))
+  book = manual_of(["aa", "ab", "ac", "ad", "ae", "af", "b"])
+  findings = simulate(only: [], () => retake_all(book, 3, patience))
+  expect images(book, findings) == "kept kept kept kept kept kept <b>"
+  expect findings.broken.map(step => step.path) == [clicks("a")]
+}
+
+fn spelled(buttons: [Button]) -> Text { buttons.map(button => "{button.name}").join("") }
+
+type FewSessions = Int where 1 <= it <= 4
+type Faults = List<(Clicks, Fault)> where it.size <= 3
+
+// The model: a recipe that passes through a lasting fault is kept, the first such fault on its way
+// is a broken step, and any other picture shows exactly its recipe.
+test "agrees with following each recipe from a fresh account" (
+  recipes: Recipes,
+  undoable: List<Button>,
+  sessions: FewSessions,
+  lasting: Faults,
+  passing: Faults,
+  dead_ends: Recipes,
+) {
+  for (path, fault) in passing { Browser.faults[spelled(path)] = [fault, fault] }
+  for path in dead_ends { Browser.dead_ends.add(spelled(path)) }
+
+  // The fake's reset can't be refused.
+  broken_paths = lasting.filter(((path, fault)) => not path.is_empty() or fault is not :refuse)
+  for (path, fault) in broken_paths { Browser.faults[spelled(path)] = always_fault(fault) }
+
+  var expected_images = List<Text>(), expected_broken = List<Text>()
+  for recipe in recipes {
+    on_the_way = broken_paths.filter(((path, _)) => recipe.starts_with(path))
+    if on_the_way.min_by(((path, _)) => path.size) is some((path, _)) {
+      expected_images.push("kept")
+      expected_broken.push_unique(spelled(path))
+    } else {
+      expected_images.push("<{spelled(recipe)}>")
+    }
+  }
+
+  book = generated_manual(recipes, undoable)
+  findings = retake_all(book, sessions, patience)
+  expect images(book, findings) == expected_images.join(" ")
+  expect findings.broken.size == expected_broken.size
+  expect expected_broken.all(letters => findings.broken.any(step => step.path == clicks(letters)))
+}
+
+test "whatever calls are lost or late, no picture is wrong" {
+  book = manual_of(["ab", "ac", "axb", "ba", "bb"], undoable: "abc")
+  findings = simulate(() => retake_all(book, 2, patience))
+  for picture in book.pictures {
+    if findings.image_of(picture) is some(image) { expect image == "<{picture.name}>" }
+  }
+}
+
+test "one lost or late call costs no picture" {
+  book = manual_of(["ab", "ac", "ba"], undoable: "abc")
+  call = "Browser.{each("reset", "act", "look")}, {each(1, 2)}"
+  fault = each("lost_request({call})", "lost_reply({call})", "late_request({call}, 2100ms)")
+  findings = simulate(replay: fault, () => retake_all(book, 2, patience))
+  expect images(book, findings) == "<ab> <ac> <ba>"
 }
