@@ -13,8 +13,10 @@ fn is_color(text: Str) -> Bool {
 
 pub data Button {
   label: Text,
-  opens: Text? = none,            // a screen's name
+  opens: Text? = none,  // a screen's name
   sets: Map<Text, Text> = Map(),  // values of the account
+  hangs: Size = 0,  // how many of a run's first clicks take effect but are never answered
+  crashes: Size = 0,  // how many clicks after those end the session
 }
 
 pub data Screen {
@@ -22,12 +24,15 @@ pub data Screen {
   text: List<Text> = [],    // lines, in which {NAME} stands for a value of the account
   fields: List<Text> = [],  // each shows and edits the value of that name
   buttons: List<Button> = [],
+  load_ms: Size = 0,   // how long it's loading once it's opened
+  slide_ms: Size = 0,  // and how long it then moves
 }
 
 pub data App {
   name: Text,
   accent: Color = "#2563eb",
   start: Text,
+  sign_up_ms: Size = 0,             // how long a fresh account takes
   values: Map<Text, Text> = Map(),  // of a fresh account
   screens: Map<Text, Screen>,
 }
@@ -57,7 +62,7 @@ fn App.check_screen(self, name: Str) {
 }
 
 // `earlier` has the screens that `back` returns to.
-pub type Account { screen: Text, earlier: List<Text> = [], values: Map<Text, Text> }
+pub type Account { pub readonly screen: Text, earlier: List<Text> = [], values: Map<Text, Text> }
 
 pub data Refusal { reason: Text }
 
