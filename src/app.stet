@@ -69,6 +69,8 @@ pub data Refusal { reason: Text }
 pub fn Account.fresh(app: App) -> Account { Account { screen: app.start, values: app.values } }
 
 pub fn App.screen_of(self, account: Account) -> read Screen {
+  from self
+
   @screens.get(account.screen) else panic("parse checks every screen's name")
 }
 

@@ -1,33 +1,89 @@
-// retake MANUAL
+// retake MANUAL APP FOLDER
 import cli
 import io
 import system
+import ./album
+import ./app { App }
+import ./browser { Browser }
 import ./manual { Manual }
-import ./tree { Tree }
+import ./report
+import ./session { Patience }
+import ./stand_in { Seats, Simulated, StandIn }
+import ./worker { SessionCount }
 
-// Lists a manual's pictures in the order to take them.
+// Retakes a manual's screenshots, and reports new pictures, unchanged ones and broken steps.
 data Options {
-  manual: cli.File,  // the pictures and their recipes
+  manual: cli.File,            // the pictures and their recipes
+  app: cli.File,               // the stand-in app's screens, as JSON
+  folder: cli.File,            // where the pictures are kept
+  sessions: SessionCount = 4,  // use at most N sessions at once
+  timeout: Duration = 5s,      // wait this long for an action, and again for its screen
+  settle: Duration = 100ms,    // a screen has settled once it's been still for this long
+} where 1ms <= settle and settle * 2 <= timeout, "--settle has to be from 1ms to half of --timeout"
+
+Options is cli.Cli {
+  manual as "MANUAL", app as "APP", folder as "FOLDER", sessions as "-j --sessions N"
 }
 
-Options is cli.Cli { manual as "MANUAL" }
+table Exit     | code: u8 {
+  all_taken    | 0
+  broken_steps | 1
+  not_started  | 2
+  lost_work    | 3
+}
 
-// A failure that ends the run before any session starts.
-data BadInput { message: Text }
+data CannotStart { message: Text }
+
+fn read_text(file: cli.File) -> Text {
+  io.read_text(file.path()) catch e { fail CannotStart { message: e.unquoted() } }
+}
 
 fn read_manual(file: cli.File) -> Manual {
-  text = io.read_text(file.path()) catch e { fail BadInput { message: e.unquoted() } }
+  text = read_text(file)
   manual.parse(text) catch mistake {
-    fail BadInput { message: "{file}:{mistake.line_number}: {mistake.problem.message}" }
+    fail CannotStart { message: "{file}:{mistake.line_number}: {mistake.problem.message}" }
   }
+}
+
+fn read_app(file: cli.File) -> App {
+  text = read_text(file)
+  app.parse(text) catch e { fail CannotStart { message: "{file}: {e.message}" } }
+}
+
+// Runs take turns, so that a folder doesn't end up with pictures of two designs.
+fn lock_folder(folder: Path) -> io.Lock {
+  {
+    io.make_folders(folder)
+    io.lock("{folder}/")
+  } catch e {
+    fail CannotStart { message: e.unquoted() }
+  }
+}
+
+fn run(options: Options) -> u8 {
+  book = read_manual(options.manual)
+  design = read_app(options.app)
+  folder = options.folder.path()
+  _lock = lock_folder(folder)
+
+  patience = Patience { timeout: options.timeout, settle: options.settle }
+  findings = with Simulated = Seats.new(design) {
+    with Browser = StandIn {} { worker.retake_all(book, options.sessions, patience) }
+  }
+
+  // Nothing is saved until every session has finished, since a step may yet break above a picture.
+  outcomes = book.pictures.map(picture => album.update(folder, picture, findings))
+  io.write_stdout(report.text(book.pictures, outcomes, findings)) catch e {
+    return io.report(Exit.lost_work.code, "retake: the report is incomplete: {e}")
+  }
+
+  if outcomes.any(outcome => outcome is :unsaved(_)) { return Exit.lost_work.code }
+  if findings.broken.is_empty() { Exit.all_taken.code } else { Exit.broken_steps.code }
 }
 
 fn main() -> u8 {
   options = cli.read<Options>("retake") catch e { return cli.report(e) }
-  book = read_manual(options.manual) catch e {
-    return io.report(2, "retake: {system.unquoted_line(e.message)}")
+  run(options) catch e {
+    io.report(Exit.not_started.code, "retake: {system.unquoted_line(e.message)}")
   }
-
-  for picture in Tree.merge(book.pictures).tour(book.undos) { Console.print(picture.name) }
-  0
 }

@@ -1,20 +1,216 @@
 // These tests run the real main on a simulated machine.
-import server/scenarios { CommandResult, run_command, write_file }
+import tasks
+import server/scenarios { CommandResult, power_loss, read_file, run_command, write_file }
+
+const recipes = """
+  undo click Settings -> back
+  undo click Billing -> back
+  picture home
+  picture settings
+    click Settings
+  picture billing
+    click Settings
+    click Billing
+  picture paid
+    click Settings
+    click Billing
+    click Pay
+  picture help
+    click Help
+  """
+
+const acme = `
+  {
+    "name": "Acme", "start": "home", "sign_up_ms": 300,
+    "screens": {
+      "home": {
+        "title": "Home",
+        "buttons": [{"label": "Settings", "opens": "settings"}, {"label": "Help", "opens": "help"}]
+      },
+      "settings": {"title": "Your settings", "buttons": [{"label": "Billing", "opens": "billing"}]},
+      "billing": {
+        "title": "Your bill", "load_ms": 400, "slide_ms": 150, "text": ["Paid: {paid}"],
+        "buttons": [{"label": "Pay", "sets": {"paid": "yes"}}]
+      },
+      "help": {"title": "Ask us"}
+    }
+  }
+  `
+
+const names: List<Text> = ["home", "settings", "billing", "paid", "help"]
+const command = "manual app shots"
 
 fn with_tool(scene: fn()) {
-  scenarios.run(main, autostart: false, files: [("manual", "picture home\n")], scene)
+  scenarios.run(main, autostart: false, files: [("manual", recipes), ("app", acme)], scene)
+}
+
+fn printed(exit_code: u8, lines: [Str]) -> CommandResult {
+  CommandResult { exit_code, stdout: lines.map(line => "{line}\n").join("") }
 }
 
 fn refusal(message: Str) -> CommandResult {
   CommandResult { exit_code: 2, stderr: "retake: {message}\n" }
 }
 
-test "a manual is read, or refused with the line that's wrong" with scenarios {
+fn picture(name: Str) -> Text { read_file("shots/{name}.svg") else "no file" }
+
+fn all_pictures() -> List<Text> { names.map(name => picture(name)) }
+
+test "pictures are new at first, then unchanged, and new again where the design changes"
+    with scenarios {
   with_tool(() => {
-    expect run_command("manual") == CommandResult { stdout: "home\n" }
-    expect run_command("absent") == refusal("absent: no such file or folder")
+    expect run_command(command) == printed(0, [
+      "new        home",
+      "new        settings",
+      "new        billing",
+      "new        paid",
+      "new        help",
+      "5 new, 0 unchanged, 0 broken steps",
+    ])
+    expect picture("paid").contains("Paid: yes") and picture("billing").contains("Paid: <")
+    expect run_command("{command} -j {each(1, 2, 9)}").stdout
+      .ends_with("0 new, 5 unchanged, 0 broken steps\n")
+
+    write_file("app", acme.replace("Your bill", "Invoices"))
+    expect run_command(command) == printed(0, [
+      "unchanged  home",
+      "unchanged  settings",
+      "new        billing",
+      "new        paid",
+      "unchanged  help",
+      "2 new, 3 unchanged, 0 broken steps",
+    ])
+    expect picture("billing").contains("Invoices")
+  })
+}
+
+test "a broken step is reported once, and the old pictures beneath it stay" with scenarios {
+  with_tool(() => {
+    write_file("shots/billing.svg", "old")
+    write_file("app", acme.replace(`"Billing"`, `"Plans"`))
+    expect run_command(command) == printed(1, [
+      "new        home",
+      "new        settings",
+      "kept       billing",
+      "missing    paid",
+      "new        help",
+      "broken     click Settings > click Billing: 'Your settings' has no button 'Billing' (2 pictures beneath it)",
+      "3 new, 0 unchanged, 1 kept, 1 missing, 1 broken step",
+    ])
+    expect picture("billing") == "old" and picture("paid") == "no file"
+  })
+}
+
+test "a hang and a crash change no picture" with scenarios {
+  with_tool(() => {
+    expect run_command(command).exit_code == 0
+    write_file(
+      "app",
+      acme.replace(`"label": "Billing"`, `"label": "Billing", "hangs": 1, "crashes": 1`),
+    )
+    expect run_command(command).stdout.ends_with("0 new, 5 unchanged, 0 broken steps\n")
+  })
+}
+
+test "each kind of lasting trouble is named" with scenarios {
+  (from, to, line) = each(
+    (`"label": "Help"`, `"label": "Help", "hangs": 99`, "click Help: it timed out (1 picture"),
+    (
+      `"label": "Help"`,
+      `"label": "Help", "crashes": 99`,
+      "click Help: the session crashed (1 picture",
+    ),
+    (`"Ask us"`, `"Ask us", "load_ms": 9000`, "click Help: the screen didn't settle (1 picture"),
+    (`"Ask us"`, `"Ask us", "slide_ms": 9000`, "click Help: the screen didn't settle (1 picture"),
+    ("300", "9000", "a fresh account: it timed out (5 pictures"),
+  )
+  with_tool(() => {
+    write_file("app", acme.replace(from, to))
+    result = run_command(command)
+    expect result.exit_code == 1
+    expect result.stdout.lines().filter(shown => shown.starts_with("broken"))
+      == ["broken     {line} beneath it)"]
+    expect run_command("{command} --timeout 10s").exit_code
+      == if to.contains("9000") { 0 } else { 1 }
+  })
+}
+
+test "an undo that doesn't undo is reported, and spoils no picture" with scenarios {
+  with_tool(() => {
+    expect run_command(command).exit_code == 0
+    write_file("manual", "{recipes}\nundo click Pay -> back")
+    result = run_command("{command} -j 1")
+    expect result.exit_code == 0
+    expect result.stdout.lines().last_items(2) == [
+      "bad undo   click Pay -> back: it didn't bring back the screen",
+      "0 new, 5 unchanged, 0 broken steps",
+    ]
+  })
+}
+
+test "a picture that can't be saved doesn't stop the others" with scenarios {
+  with_tool(() => {
+    write_file("shots/home.svg/inside", "")
+    result = run_command(command)
+    expect result.exit_code == 3
+    expect result.stdout.starts_with("unsaved    home: shots/home.svg: it's a folder\n")
+    expect result.stdout.ends_with("4 new, 0 unchanged, 1 unsaved, 0 broken steps\n")
+  })
+}
+
+test "a manual may have no pictures" with scenarios {
+  with_tool(() => {
+    write_file("manual", "")
+    expect run_command(command) == printed(0, ["0 new, 0 unchanged, 0 broken steps"])
+  })
+}
+
+test "bad input is refused, with where it's wrong" with scenarios {
+  with_tool(() => {
+    expect run_command("absent app shots") == refusal("absent: no such file or folder")
+    for option in ["-j 0", "--settle 0ms", "--settle 3s", "--timeout 0s"] {
+      expect run_command("{command} {option}").exit_code == 2
+    }
+
+    write_file("taken", "")
+    expect run_command("manual app taken").exit_code == 2
+
+    write_file("app", acme.replace(`"opens": "help"`, `"opens": "faq"`))
+    expect run_command(command) == refusal("app: there's no screen 'faq'")
 
     write_file("manual", "picture a\npicture a\n")
-    expect run_command("manual") == refusal("manual:2: another picture has this name")
+    expect run_command(command) == refusal("manual:2: another picture has this name")
+  })
+}
+
+test "whatever fails, each picture is whole, and another run finishes the job" with scenarios {
+  with_tool(() => {
+    expect run_command(command).exit_code == 0
+    before = all_pictures()
+
+    write_file("app", acme.replace("Acme", "Apex").replace(`"Pay"`, `"Pay", "crashes": 99`))
+    after = names.map(name => {
+      if name == "paid" { picture(name) } else { picture(name).replace("Acme", "Apex") }
+    })
+
+    first = simulate(() => run_command(command))
+    for index, image in all_pictures() { expect image == before[index] or image == after[index] }
+    for index, name in names {
+      if first.stdout.contains("new        {name}\n") { expect picture(name) == after[index] }
+    }
+
+    expect run_command(command).exit_code == 1
+    power_loss()
+    expect all_pictures() == after
+  })
+}
+
+test "two runs at once leave the pictures of one design" with scenarios {
+  with_tool(() => {
+    write_file("other", acme.replace("Acme", "Apex"))
+    commands = [command, "manual other shots"]
+    results = simulate(only: [], () => tasks.map(commands, line => run_command(line)))
+    expect results.all(result => result.stdout.ends_with("5 new, 0 unchanged, 0 broken steps\n"))
+    expect all_pictures().count(image => image.contains("Apex")) is 0 | 5
   })
 }

@@ -1,7 +1,7 @@
 // A browser whose sessions are simulated: each has its own account of the stand-in app. They take
 // real time to sign up, load and slide, and they hang or crash where the app's file says to.
 import tasks
-import ./app { Account, App }
+import ./app { Account, App, Button }
 import ./browser { Browser, Frame, SessionId }
 import ./drawing
 import ./manual { Action }
@@ -40,7 +40,8 @@ fn Seats.act(edit self, id: SessionId, action: Action, now: MonotonicTime) -> An
   edit account = seat.account else return :gone
 
   from = copy account.screen
-  clicked = @app.screen_of(account).buttons.first_where(button => action == :click(button.label))
+  clicked: read Button? =
+    @app.screen_of(account).buttons.first_where(button => action == :click(button.label))
   account.apply(@app, action) catch refusal { return :refused(refusal.reason) }
   if account.screen != from { seat.opened_at = now }
 

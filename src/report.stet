@@ -1,0 +1,54 @@
+// What a run tells the writer. Its order doesn't depend on which session got where first.
+import printf
+import ./album { Outcome }
+import ./findings { BrokenStep, Findings }
+import ./manual { Picture }
+
+// `outcomes` has one for each picture.
+pub fn text(pictures: [Picture], outcomes: [Outcome], findings: Findings) -> Text {
+  var lines = List<Text>()
+  for index, picture in pictures { lines.push(picture_line(picture.name, outcomes[index])) }
+  lines.append(findings.broken.map(step => broken_line(step, pictures)).sorted())
+  lines.append(
+    findings.failed_undos
+      .map(undo => "bad undo   {undo.action} -> {undo.by}: {undo.trouble}")
+      .sorted()
+  )
+  lines.push(summary(outcomes, findings.broken.size))
+  lines.map(line => "{printf.replace_control_chars(line)}\n").join("")
+}
+
+fn picture_line(name: Str, outcome: Outcome) -> Text {
+  match outcome {
+    :new => "new        {name}"
+    :unchanged => "unchanged  {name}"
+    :kept => "kept       {name}"
+    :missing => "missing    {name}"
+    :unsaved(reason) => "unsaved    {name}: {reason}"
+  }
+}
+
+fn broken_line(step: BrokenStep, pictures: [Picture]) -> Text {
+  path = step.path.map(action => "{action}").join(" > ")
+  place = if step.path.is_empty() { "a fresh account" } else { path }
+  beneath = pictures.count(picture => step.blocks(picture))
+  "broken     {place}: {step.trouble} ({beneath.with_noun("picture", "pictures")} beneath it)"
+}
+
+fn summary(outcomes: [Outcome], broken_steps: Int) -> Text {
+  var parts: List<Text> = [
+    "{outcomes.count(outcome => outcome is :new)} new",
+    "{outcomes.count(outcome => outcome is :unchanged)} unchanged",
+  ]
+  unusual = [
+    (outcomes.count(outcome => outcome is :kept), "kept"),
+    (outcomes.count(outcome => outcome is :missing), "missing"),
+    (outcomes.count(outcome => outcome is :unsaved(_)), "unsaved"),
+  ]
+  for (count, word) in unusual {
+    if count > 0 { parts.push("{count} {word}") }
+  }
+
+  parts.push(broken_steps.with_noun("broken step", "broken steps"))
+  parts.join(", ")
+}
