@@ -11,9 +11,29 @@ pub type Outcome =
   | unsaved(reason: Text)
 
 pub fn update(folder: Path, picture: Picture, findings: Findings) -> Outcome {
-  file: Path = "{folder}/{picture.name}.svg"
-  update_file(file, findings.image_of(picture)) catch e { :unsaved(e.unquoted()) }
+  // A picture beneath a broken step is never written, and no picture is ever removed.
+  claim before io.save(_, _, _) {
+    every step in findings.broken { not picture.recipe.starts_with(step.path) }
+  }
+
+  claim never uses files except [io.exists, io.read, io.save, io.sync_parent]
+
+  // Only this picture's file is written, and only with its image.
+  claim before io.save(path, image, _) {
+    path == file_of(folder, picture)
+      and findings.image_of(picture) is some(taken)
+      and image == taken.bytes
+  }
+
+  claim if result is :new { io.save returned _ }
+  claim if result is :unchanged | :kept | :missing { io.save never called }
+
+  update_file(file_of(folder, picture), findings.image_of(picture)) catch e {
+    :unsaved(e.unquoted())
+  }
 }
+
+fn file_of(folder: Path, picture: Picture) -> Path { "{folder}/{picture.name}.svg" }
 
 fn update_file(file: Path, taken: Text?) -> Outcome {
   image = taken else return if io.exists(file) { :kept } else { :missing }

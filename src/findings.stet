@@ -1,5 +1,5 @@
 // What the sessions have found out between them.
-import ./manual { Action, Picture, Undos }
+import ./manual { Action, Picture }
 import ./session { Trouble }
 
 // The path ends with the action that failed. It's empty if no fresh account could be had.
@@ -34,15 +34,8 @@ pub fn Findings.add_failed_undo(edit self, take undo: FailedUndo) {
   if not @has_failed_undo(undo.action) { @failed_undos.push(undo) }
 }
 
-fn Findings.has_failed_undo(self, action: Action) -> Bool {
+pub fn Findings.has_failed_undo(self, action: Action) -> Bool {
   @failed_undos.any(undo => undo.action == action)
-}
-
-// An undo that has failed once isn't used again.
-pub fn Findings.trusted_undos(self, declared: Undos) -> Undos {
-  var trusted = copy declared
-  for undo in @failed_undos { trusted.swap_remove(undo.action) }
-  trusted
 }
 
 pub fn Findings.is_blocked(self, picture: Picture) -> Bool {

@@ -7,9 +7,13 @@ import ./app { App }
 import ./browser { Browser }
 import ./manual { Manual }
 import ./report
-import ./session { Patience }
+import ./session { Patience, Session }
 import ./stand_in { Seats, Simulated, StandIn }
 import ./worker { SessionCount }
+
+// These leave no way around the claims of the functions that they list.
+claim never uses Browser except [Session.reset, Session.perform, Session.undo]
+claim never uses files except [album.update, io.read_text, io.make_folders, io.lock]
 
 // Retakes a manual's screenshots, and reports new pictures, unchanged ones and broken steps.
 data Options {

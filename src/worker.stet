@@ -15,7 +15,7 @@ shared port Found = Findings {
   add_image,
   add_broken,
   add_failed_undo,
-  trusted_undos,
+  has_failed_undo,
   is_blocked,
   snapshot,
 }
@@ -41,8 +41,18 @@ pub fn retake_all(book: Manual, sessions: SessionCount, patience: Patience) -> F
 
 // Goes on until the picture has been taken, or is beneath a broken step.
 fn retake(edit session: Session, picture: Picture, undos: Undos) {
+  // An image is filed under the name of the picture whose recipe it was taken for.
+  claim before Found.add_image(name, image) {
+    name == picture.name and last Session.take_picture(recipe: picture.recipe) returned image
+  }
+
+  // An action is only ever undone by the undo that the manual declares for it.
+  claim before Session.undo(current, by) {
+    current.actions() is some(done) and done.last() is some(latest) and undos.get(latest) == by
+  }
+
   var failures = List.filled(picture.recipe.size + 1, 0)  // by the length of the step's path
-  trusted = Found.trusted_undos(undos)
+  trusted = trusted_undos(session.actions() else [], undos)
   while not Found.is_blocked(picture) {
     match route.next_move(session.actions(), picture.recipe, trusted) {
       :take_picture => return Found.add_image(picture.name, session.take_picture(picture.recipe))
@@ -55,6 +65,20 @@ fn retake(edit session: Session, picture: Picture, undos: Undos) {
       }
     }
   }
+}
+
+// Returns the declared undos of these actions, less any that has failed before.
+fn trusted_undos(actions: [Action], declared: Undos) -> Undos {
+  claim every action, by in result { declared.get(action) == by }
+
+  var trusted: Undos = Map()
+  for action in actions {
+    if declared.get(action) is some(by) and not Found.has_failed_undo(action) {
+      trusted[action] = by
+    }
+  }
+
+  trusted
 }
 
 fn count_failure(edit failures: [Int], path: [Action], trouble: Trouble) {
