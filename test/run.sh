@@ -1,9 +1,29 @@
 #!/bin/sh
-# Runs the built program, $PROGRAM, in an empty folder.
+# Runs the README's example with the built program, $PROGRAM, in an empty folder.
 set -e
+demo=$(dirname "$0")/../demo
 
-printf 'picture home\n' > manual
-echo '{"name": "Acme", "start": "home", "screens": {"home": {"title": "Welcome"}}}' > app
-"$PROGRAM" manual app shots > out
-printf 'new        home\n1 new, 0 unchanged, 0 broken steps\n' | diff - out
-grep -q Welcome shots/home.svg
+"$PROGRAM" "$demo/manual.txt" "$demo/app.json" shots > out
+test "$(tail -n 1 out)" = "8 new, 0 unchanged, 0 broken steps"
+grep -q "Your invoice to Hopper &amp; Co has been sent." shots/invoice-sent.svg
+cp -R shots before
+
+sed 's/"Team"/"People"/; s/Your profile/About you/' "$demo/app.json" > redesign.json
+code=0
+"$PROGRAM" "$demo/manual.txt" redesign.json shots > out || code=$?
+test "$code" = 1
+diff - out <<END
+unchanged  dashboard
+unchanged  invoice-form
+unchanged  invoice-customer
+unchanged  invoice-sent
+unchanged  reports
+new        profile
+kept       team
+kept       team-invited
+broken     click Settings > click Team: 'Settings' has no button 'Team' (2 pictures beneath it)
+1 new, 5 unchanged, 2 kept, 1 broken step
+END
+grep -q "About you" shots/profile.svg
+cmp before/team.svg shots/team.svg
+cmp before/team-invited.svg shots/team-invited.svg
