@@ -25,7 +25,15 @@ pub fn update(folder: Path, picture: Picture, findings: Findings) -> Outcome {
       and image == taken.bytes
   }
 
+  // The outcome says what happened.
   claim if result is :new { io.save returned _ }
+  claim if result is :unchanged {
+    findings.image_of(picture) is some(taken) and any io.read(path, _) returned saved {
+      path == file_of(folder, picture) and saved == taken.bytes
+    }
+  }
+
+  claim if result is :kept | :missing { findings.is_blocked(picture) }
   claim if result is :unchanged | :kept | :missing { io.save never called }
 
   update_file(file_of(folder, picture), findings.image_of(picture)) catch e {
@@ -38,8 +46,7 @@ fn file_of(folder: Path, picture: Picture) -> Path { "{folder}/{picture.name}.sv
 fn update_file(file: Path, taken: Text?) -> Outcome {
   image = taken else return if io.exists(file) { :kept } else { :missing }
   if has_contents(file, image) {
-    // An earlier run may have stopped after it renamed this file into place, but before that
-    // synced.
+    // An earlier run may have stopped between renaming this file into place and syncing it.
     io.sync_parent(file)
     return :unchanged
   }
