@@ -37,8 +37,8 @@ fn broken_line(step: BrokenStep, pictures: [Picture]) -> Text {
 
 fn summary(outcomes: [Outcome], broken_steps: Int) -> Text {
   var parts: List<Text> = [
-    "{outcomes.count(outcome => outcome is :new)} new",
-    "{outcomes.count(outcome => outcome is :unchanged)} unchanged",
+    "{outcomes.count(outcome => outcome is :new).with_commas()} new",
+    "{outcomes.count(outcome => outcome is :unchanged).with_commas()} unchanged",
   ]
   unusual = [
     (outcomes.count(outcome => outcome is :kept), "kept"),
@@ -46,7 +46,7 @@ fn summary(outcomes: [Outcome], broken_steps: Int) -> Text {
     (outcomes.count(outcome => outcome is :unsaved(_)), "unsaved"),
   ]
   for (count, word) in unusual {
-    if count > 0 { parts.push("{count} {word}") }
+    if count > 0 { parts.push("{count.with_commas()} {word}") }
   }
 
   parts.push(broken_steps.with_noun("broken step", "broken steps"))
