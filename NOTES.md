@@ -19,3 +19,16 @@
 5. I'm told about each broken step once, however many recipes and sessions run into it.
 6. No picture is forgotten: each is reported as new, as unchanged, or beneath a broken step.
 7. A crash or a full disk leaves each picture whole, either the old one or the new one.
+
+## Other rules
+- A step is broken once it has failed three times on the way to one picture. The second and third
+  tries start from a fresh account.
+- Every screen on the way has to settle, and not only those that are pictured.
+- If a session can't get a fresh account in three tries, that's a broken step above every picture.
+- An undo that fails for any reason is reported once, and isn't used for later pictures in that run.
+- A picture is new if its file is missing or differs by a single byte.
+- Nothing is saved until all the sessions have finished, so a run that's stopped before then
+  changes no picture.
+- Files in the folder that the manual doesn't name are left alone.
+- A second run on the same folder waits for the first.
+- Pictures are reported in the manual's order, and then broken steps and bad undos, each sorted.
