@@ -150,12 +150,30 @@ fn settled_screen(id: SessionId, patience: Patience) -> Text {
       and frame.image == result
   }
 
+  claim if succeeds {
+    watch_until_still(id: id, settle: patience.settle) returned result
+  }
+
   tasks.limit_waits(patience.timeout, () => watch_until_still(id, patience.settle))
 }
 
 fn watch_until_still(id: SessionId, settle: Duration) -> Text {
+  // The numbers are written out, so that a change to `settling_parts` can't weaken these claims.
+  claim if succeeds { was_still(5, result) }
+
+  // A whole pause comes between any two looks, and four pauses make up the settling time.
+  claim before Browser.look(seen) {
+    seen == id and pause.calls.size == Browser.look.calls.size and pause never failed
+  }
+
+  claim before pause(time) { time * 4 >= settle }
+
+  part = settle.round_up(1us * settling_parts) / settling_parts
   var previous: Text? = none, still_parts = 0
   loop {
+    invariant 0 <= still_parts < settling_parts
+    invariant if previous is some(image) { was_still(still_parts + 1, image) }
+
     frame = match Browser.look(id) {
       :shows(shown) => shown
       :gone => fail Trouble.gone
@@ -166,6 +184,18 @@ fn watch_until_still(id: SessionId, settle: Duration) -> Text {
     if still_parts == settling_parts { return frame.image }
 
     previous = if frame.is_loading { none } else { frame.image }
-    if tasks.sleep(settle / settling_parts) is not :woke { fail Trouble.unsettled }
+    pause(part)
+  }
+}
+
+fn pause(time: Duration) {
+  if tasks.sleep(time) is not :woke { fail Trouble.unsettled }
+}
+
+// The latest `count` looks all found this image, and none of them found it loading.
+spec fn was_still(count: Int, image: Text) -> Bool {
+  looks = Browser.look.calls
+  count <= looks.size and every index in looks.size - count..looks.size {
+    looks[index].result is some(:shows(frame)) and not frame.is_loading and frame.image == image
   }
 }

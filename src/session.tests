@@ -1,3 +1,5 @@
+import sim
+import ./browser { Frame }
 import ./fake_browser { FakeBrowser, Fault, patience }
 import ./samples { clicks }
 
@@ -60,4 +62,65 @@ test "an undo that doesn't bring back the screen leaves the session lost" {
   var session = session_after("ab")
   expect session.undo(:back) fails :not_restored
   expect session.actions() is none
+}
+
+// A screen that changes with the clock, however often it's looked at. Each scene's image is its
+// position, and the last image stays.
+data Film { scenes: List<Scene>, start: MonotonicTime }
+data Scene { lasts: Duration, is_loading: Bool = false }
+
+Film is Browser {
+  forward reset, act
+
+  fn look(self, _id: SessionId) -> Browser.look {
+    var end = @start
+    for index, scene in @scenes {
+      end += scene.lasts
+      if Clock.monotonic() < end {
+        return :shows(Frame { image: "{index}", is_loading: scene.is_loading })
+      }
+    }
+
+    :shows(Frame { image: "the end", is_loading: false })
+  }
+}
+
+fn pictured(scenes: [Scene], settle: Duration) -> Text {
+  sim.set_max_delay(0ms)
+  with Browser = Film { scenes, start: Clock.monotonic() } {
+    settled_screen(SessionId { seat: 0, generation: 1 }, Patience { timeout: 10s, settle })
+  }
+}
+
+test "a screen has settled once it's been still for the settling time, and no sooner" {
+  settle = each(4ms, 100ms, 3s)
+  expect pictured([Scene { lasts: settle }], settle) == "the end"
+  expect pictured([Scene { lasts: settle + 1ms }], settle) == "0"
+}
+
+test "the time that a screen spends loading doesn't count as being still" {
+  expect pictured([Scene { lasts: 1s, is_loading: true }], 100ms) == "the end"
+
+  frame = Frame { image: "same", is_loading: false }
+  Browser.look.answer_next(:shows(Frame { ..frame, is_loading: true }))
+  for _ in 0..4 { Browser.look.answer_next(:shows(frame)) }
+  expect session_after("").take_picture([]) == "<>"
+}
+
+type Milliseconds = Int where 1 <= it <= 300
+type Scenes = List<(Milliseconds, Bool)> where it.size <= 8
+
+test "no picture is of a scene that was loading, or that passed within the settling time" (
+  generated: Scenes,
+  settle_ms: Milliseconds,
+) {
+  scenes = generated.map(((ms, is_loading)) => Scene { lasts: 1ms * ms, is_loading })
+  if pictured(scenes, 1ms * settle_ms).to_int() is some(index) {
+    expect scenes[index].lasts > 1ms * settle_ms and not scenes[index].is_loading
+  }
+}
+
+test "a screen that hasn't settled by the timeout is given up" {
+  expect pictured([Scene { lasts: 9800ms, is_loading: true }], 100ms) == "the end"
+  expect pictured([Scene { lasts: 9950ms, is_loading: true }], 100ms) fails :unsettled
 }
