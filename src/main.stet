@@ -65,6 +65,12 @@ fn lock_folder(folder: Path) -> io.Lock {
 }
 
 fn run(options: Options) -> u8 {
+  // The sessions go by the command line.
+  claim before worker.retake_all(_, sessions, _) { sessions == options.sessions }
+  claim before session.watch_until_still(_, settle) { settle == options.settle }
+  claim before session.settled_screen(_, given) { given.timeout == options.timeout }
+  claim before session.send(_, _, timeout) { timeout == options.timeout }
+
   book = read_manual(options.manual)
   design = read_app(options.app)
   folder = options.folder.path()

@@ -148,6 +148,40 @@ test "an undo that doesn't undo is reported, and spoils no picture" with scenari
   })
 }
 
+// Runs a command that takes every picture, and returns how long it took in whole seconds.
+fn seconds_with(options: Str) -> Int {
+  start = Clock.monotonic()
+  expect run_command("{command} {options}").exit_code == 0
+  (Clock.monotonic() - start).seconds()
+}
+
+test "the work is divided among as many sessions as --sessions says" with scenarios {
+  (options, seconds) = each(("-j 1", 16), ("--sessions 2", 8), ("", 4), ("-j 8", 2))
+  with_tool(() => {
+    // With no undo, each of these takes a fresh account, and so about a second.
+    write_file("manual", List.filled_by(16, n => "picture p{n}\n  fill N = {n}\n").join(""))
+    write_file("app", acme.replace("300", "800").replace(`"Home",`, `"Home", "fields": ["N"],`))
+    expect seconds_with(options) == seconds
+  })
+}
+
+test "each screen on the way is watched for as long as --settle says" with scenarios {
+  (options, seconds) = each(("", 0), ("--settle 1s", 2), ("--settle 20s --timeout 1m", 40))
+  with_tool(() => {
+    write_file("manual", "picture help\n  click Help")
+    expect seconds_with(options) == seconds
+  })
+}
+
+test "an action that hangs is waited for as long as --timeout says" with scenarios {
+  (options, seconds) = each(("", 5), ("--timeout 1s", 1), ("--timeout 1m", 60))
+  with_tool(() => {
+    write_file("manual", "picture help\n  click Help")
+    write_file("app", acme.replace(`"label": "Help"`, `"label": "Help", "hangs": 1`))
+    expect seconds_with(options) == seconds
+  })
+}
+
 test "a picture that can't be saved doesn't stop the others" with scenarios {
   with_tool(() => {
     write_file("shots/home.svg/inside", "")
