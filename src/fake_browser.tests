@@ -13,6 +13,7 @@ data Tab { generation: Int, letters: Text = "", looks: Int = 0, is_spoiled: Bool
 
 pub shared type FakeBrowser {
   pub faults: Map<Text, List<Fault?>> = Map(),  // for each visit in turn, and then none
+  pub undo_faults: Map<Text, Fault> = Map(),  // for every `back` from there
   pub dead_ends: Set<Text> = Set(),  // where `back` does nothing
   pub loading_looks: Int = 0,  // how many looks find a screen loading
   pub moving_looks: Int = 0,  // and how many more find it moving
@@ -49,9 +50,10 @@ pub FakeBrowser is Browser {
       return @arrive(id.seat)
     }
 
-    if not @dead_ends.has(tab.letters) { _ = tab.letters.pop() }
+    fault = copy @undo_faults.get(tab.letters)
+    if fault != :refuse and not @dead_ends.has(tab.letters) { _ = tab.letters.pop() }
     @log += "<"
-    :done
+    @suffer(id.seat, fault)
   }
 
   fn look(edit self, id: SessionId) -> Browser.look {
@@ -74,12 +76,16 @@ fn FakeBrowser.arrive(edit self, seat: Size) -> Browser.act {
   edit faults = @faults.get(tab.letters) else return :done
   if faults.is_empty() { return :done }
 
-  match faults.remove(0) {
+  fault = faults.remove(0)
+  if fault == :refuse { _ = tab.letters.pop() }
+  @suffer(seat, fault)
+}
+
+fn FakeBrowser.suffer(edit self, seat: Size, fault: Fault?) -> Browser.act {
+  edit tab = @tabs.get(seat) else panic("the caller found this tab")
+  match fault {
     none => :done
-    some(:refuse) => {
-      _ = tab.letters.pop()
-      :refused("no such button")
-    }
+    some(:refuse) => :refused("no such button")
     some(:hang) => {
       tab.is_spoiled = true
       Sim.delay(60_000)

@@ -16,6 +16,10 @@ pub type Findings {
 }
   // No broken step is listed twice.
   claim every step in @broken { @broken.count(other => other.path == step.path) == 1 }
+  // Nor is any action's undo.
+  claim every undo in @failed_undos {
+    @failed_undos.count(other => other.action == undo.action) == 1
+  }
 
 pub fn Findings.new() -> Findings { Findings {} }
 
@@ -31,6 +35,9 @@ pub fn Findings.add_broken(edit self, take step: BrokenStep) {
 }
 
 pub fn Findings.add_failed_undo(edit self, take undo: FailedUndo) {
+  claim @failed_undos.any(known => known.action == (old undo).action)
+  claim @failed_undos.starts_with(old @failed_undos)
+
   if not @has_failed_undo(undo.action) { @failed_undos.push(undo) }
 }
 

@@ -33,7 +33,7 @@ test "a picture waits for its screen to load and to stop moving" {
   expect session_after("a").take_picture(clicks("a")) == "<a>"
 }
 
-test "any trouble leaves the session lost until it's reset" {
+test "any trouble with an action or an undo leaves the session lost until it's reset" {
   (fault, expected) = each(
     (Fault.refuse, Trouble.refused("no such button")),
     (Fault.hang, Trouble.timed_out),
@@ -41,9 +41,15 @@ test "any trouble leaves the session lost until it's reset" {
     (Fault.flicker, Trouble.unsettled),
   )
   Browser.faults["ab"] = [fault]
+  Browser.undo_faults["a"] = fault
 
   var session = session_after("a")
-  expect session.perform(:click("b")) fails trouble and trouble == expected
+  if each(true, false) {
+    expect session.perform(:click("b")) fails trouble and trouble == expected
+  } else {
+    expect session.undo(:back) fails trouble and trouble == expected
+  }
+
   expect session.actions() is none
 
   session.reset()

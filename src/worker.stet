@@ -51,6 +51,9 @@ fn retake(edit session: Session, picture: Picture, undos: Undos) {
     current.actions() is some(done) and done.last() is some(latest) and undos.get(latest) == by
   }
 
+  // No failure of an undo is passed over.
+  claim after Session.undo(_, _) failed _ { Found.add_failed_undo called }
+
   var failures = List.filled(picture.recipe.size + 1, 0)  // by the length of the step's path
   trusted = trusted_undos(session.actions() else [], undos)
   while not Found.is_blocked(picture) {
@@ -70,6 +73,7 @@ fn retake(edit session: Session, picture: Picture, undos: Undos) {
 // Returns the declared undos of these actions, less any that has failed before.
 fn trusted_undos(actions: [Action], declared: Undos) -> Undos {
   claim every action, by in result { declared.get(action) == by }
+  claim every action, _ in result { Found.has_failed_undo(action: action) returned false }
 
   var trusted: Undos = Map()
   for action in actions {

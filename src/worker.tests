@@ -70,6 +70,30 @@ test "an undo that doesn't work spoils no picture, and isn't used again" {
   expect Browser.log == "!ab<!acb!ad"
 }
 
+test "sessions that run into the same bad undo list it once, whatever went wrong" {
+  fault = each(Fault.all)
+  for letters in ["ab", "cb"] { Browser.undo_faults[letters] = fault }
+  book = manual_of(["ab", "ad", "cb", "cd"], undoable: "abcd")
+  findings = simulate(only: [], () => retake_all(book, 2, patience))
+  expect images(book, findings) == "<ab> <ad> <cb> <cd>" and findings.broken.is_empty()
+  expect findings.failed_undos.map(undo => undo.action) == clicks("b")
+}
+
+test "an undo that two sessions try at the same moment is listed once" {
+  for letters in ["ab", "cb"] { Browser.undo_faults[letters] = :hang }
+  findings = retake_all(manual_of(["ab", "ad", "cb", "cd"], undoable: "abcd"), 2, patience)
+  expect Browser.log.count("<") == 2
+  expect findings.failed_undos
+    == [FailedUndo { action: :click("b"), by: :back, trouble: :timed_out }]
+}
+
+test "each bad undo is listed, and the good ones are still used" {
+  for letters in ["ab", "ac"] { Browser.undo_faults[letters] = :refuse }
+  findings = retake_all(manual_of(["ab", "ac", "ad", "ae"], undoable: "abcde"), 1, patience)
+  expect findings.failed_undos.map(undo => undo.action) == clicks("bc")
+  expect Browser.log == "!ab<!ac<!ad<e"
+}
+
 test "sessions work at the same time, and no more of them than were asked for" {
   book = manual_of(["aa", "ab", "ba", "bb", "ca", "cb", "da", "db"], undoable: "abcd")
   start = Clock.monotonic()
