@@ -7,7 +7,12 @@ import ./session { Patience }
 
 pub const patience = Patience { timeout: 2s, settle: 100ms }
 
-pub type Fault = refuse | hang | crash | flicker
+pub type Fault =
+  | refuse
+  | hang
+  | crash
+  | vanish  // the call is answered, and then the session crashes
+  | flicker
 
 data Tab { generation: Int, letters: Text = "", looks: Int = 0, is_spoiled: Bool = false }
 
@@ -94,6 +99,10 @@ fn FakeBrowser.suffer(edit self, seat: Size, fault: Fault?) -> Browser.act {
     some(:crash) => {
       tab.is_spoiled = true
       :gone
+    }
+    some(:vanish) => {
+      tab.is_spoiled = true
+      :done
     }
     some(:flicker) => {
       @flickering.add(seat)

@@ -112,6 +112,15 @@ test "a hang and a crash change no picture" with scenarios {
   })
 }
 
+test "a session that crashes while its screen settles changes no picture" with scenarios {
+  with_tool(() => {
+    expect run_command(command).exit_code == 0
+    Browser.look.answer_next(:gone)
+    expect run_command(command).stdout.ends_with("0 new, 5 unchanged, 0 broken steps\n")
+    expect Browser.look returned :gone
+  })
+}
+
 test "each kind of lasting trouble is named" with scenarios {
   (from, to, line) = each(
     (`"label": "Help"`, `"label": "Help", "hangs": 99`, "click Help: it timed out (1 picture"),

@@ -38,6 +38,7 @@ test "any trouble with an action or an undo leaves the session lost until it's r
     (Fault.refuse, Trouble.refused("no such button")),
     (Fault.hang, Trouble.timed_out),
     (Fault.crash, Trouble.gone),
+    (Fault.vanish, Trouble.gone),
     (Fault.flicker, Trouble.unsettled),
   )
   Browser.faults["ab"] = [fault]

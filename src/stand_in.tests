@@ -67,6 +67,7 @@ test "a button hangs after taking effect, then crashes, and then works" {
 
   expect Browser.act(first, :back) == :done
   expect Browser.act(first, :click("Export")) == :gone and Browser.look(first) == :gone
+  expect Browser.act(first, :back) == :gone
 
   second = SessionId { seat: 0, generation: 2 }
   expect Browser.reset(second) == :ready and Browser.act(second, :click("Export")) == :done
