@@ -1,6 +1,9 @@
 // These tests run the real main on a simulated machine.
 import tasks
-import server/scenarios { CommandResult, power_loss, read_file, run_command, write_file }
+import server/scenarios {
+  CommandResult, check_concurrent, power_loss, read_file, run_command, start_command, wait,
+  write_file,
+}
 
 const recipes = """
   undo click Settings -> back
@@ -255,5 +258,40 @@ test "two runs at once leave the pictures of one design" with scenarios {
     results = simulate(only: [], () => tasks.map(commands, line => run_command(line)))
     expect results.all(result => result.stdout.ends_with("5 new, 0 unchanged, 0 broken steps\n"))
     expect all_pictures().count(image => image.contains("Apex")) is 0 | 5
+  })
+}
+
+// Two pictures of one screen keep a run short, so that many more orders can be tried.
+fn with_two_small_designs(scene: fn()) {
+  small = `{"name": "Acme", "start": "home", "screens": {"home": {"title": "Home"}}}`
+  with_tool(() => {
+    write_file("manual", "picture a\npicture b")
+    write_file("app", small)
+    write_file("other", small.replace("Acme", "Apex"))
+    scene()
+  })
+}
+
+test "two short runs at once leave the pictures of one design" with scenarios {
+  with_two_small_designs(() => {
+    commands = [command, "manual other shots"]
+    results = simulate(only: [], () => tasks.map(commands, line => run_command(line)))
+    expect results.all(result => result.stdout.ends_with("2 new, 0 unchanged, 0 broken steps\n"))
+    expect picture("a") == picture("b")
+  })
+}
+
+test "wherever a run is paused, a second one acts as if they had taken turns" with scenarios {
+  with_two_small_designs(() => check_concurrent(command, "manual other shots"))
+}
+
+test "a second run waits for the first, even while that one is only taking pictures"
+    with scenarios {
+  with_two_small_designs(() => {
+    slow = start_command("{command} --settle 2s")
+    wait(1s)
+    expect run_command("manual other shots").exit_code == 0
+    expect slow.wait_for_exit(1m) == 0
+    expect picture("a").contains("Apex") and picture("b").contains("Apex")
   })
 }
