@@ -25,8 +25,17 @@ pub fn update(folder: Path, picture: Picture, findings: Findings) -> Outcome {
       and image == taken.bytes
   }
 
+  // A picture that's called new or unchanged survives a power cut.
+  claim before io.save(_, _, durable) { durable }
+  claim if result is :unchanged { io.sync_parent(path: file_of(folder, picture)) returned _ }
+
   // The outcome says what happened.
   claim if result is :new { io.save returned _ }
+  claim before io.save(path, image, _) {
+    io.read(path: path) failed io.Error { reason: :missing, .. }
+      or (last io.read(path: path) returned saved and saved != image)
+  }
+
   claim if result is :unchanged {
     findings.image_of(picture) is some(taken) and any io.read(path, _) returned saved {
       path == file_of(folder, picture) and saved == taken.bytes
@@ -34,6 +43,8 @@ pub fn update(folder: Path, picture: Picture, findings: Findings) -> Outcome {
   }
 
   claim if result is :kept | :missing { findings.is_blocked(picture) }
+  claim if result is :kept { io.exists(path: file_of(folder, picture)) returned true }
+  claim if result is :missing { io.exists(path: file_of(folder, picture)) returned false }
   claim if result is :unchanged | :kept | :missing { io.save never called }
 
   update_file(file_of(folder, picture), findings.image_of(picture)) catch e {

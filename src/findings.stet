@@ -25,7 +25,16 @@ pub fn Findings.new() -> Findings { Findings {} }
 
 pub fn Findings.snapshot(self) -> Findings { self }
 
-pub fn Findings.add_image(edit self, name: Str, take image: Text) { @images[name] = image }
+pub fn Findings.add_image(edit self, name: Str, take image: Text) {
+  claim @images.get(name) == old image
+  claim every other: Text {
+    other == name or @images.get(other) == (old @images).get(other)
+  }
+
+  claim @broken == old @broken and @failed_undos == old @failed_undos
+
+  @images[name] = image
+}
 
 pub fn Findings.add_broken(edit self, take step: BrokenStep) {
   claim @broken.any(known => known.path == (old step).path)
@@ -53,6 +62,7 @@ pub fn Findings.is_blocked(self, picture: Picture) -> Bool {
 // step. That goes even for one that was taken before the step broke.
 pub fn Findings.image_of(self, picture: Picture) -> Text? {
   claim (result is none) == @broken.any(step => picture.recipe.starts_with(step.path))
+  claim if result is some(image) { @images.get(picture.name) == image }
 
   if @is_blocked(picture) { return none }
   some(@images.get(picture.name) else panic("a session skips only what a broken step blocks"))

@@ -71,6 +71,16 @@ fn run(options: Options) -> u8 {
   claim before session.settled_screen(_, given) { given.timeout == options.timeout }
   claim before session.send(_, _, timeout) { timeout == options.timeout }
 
+  // Nothing is saved until the folder is locked and all the sessions have finished, and what's
+  // saved is what they found for this manual.
+  claim before album.update(into, picture, findings) {
+    into == options.folder.path()
+      and io.lock returned _
+      and any worker.retake_all(book, _, _) returned found {
+        book.pictures.has(picture) and identical(findings, found)
+      }
+  }
+
   book = read_manual(options.manual)
   design = read_app(options.app)
   folder = options.folder.path()

@@ -1,5 +1,6 @@
 // These tests run the real main on a simulated machine.
 import tasks
+import unix
 import server/scenarios {
   CommandResult, check_concurrent, power_loss, read_file, run_command, start_command, wait,
   write_file,
@@ -201,6 +202,41 @@ test "a picture that can't be saved doesn't stop the others" with scenarios {
     expect result.exit_code == 3
     expect result.stdout.starts_with("unsaved    home: shots/home.svg: it's a folder\n")
     expect result.stdout.ends_with("4 new, 0 unchanged, 1 unsaved, 0 broken steps\n")
+  })
+}
+
+test "a picture is new if its file differs by a single byte" with scenarios {
+  with_tool(() => {
+    expect run_command(command).exit_code == 0
+    image = picture("help")
+    write_file(
+      "shots/help.svg",
+      each(image + " ", Text(image.trim_end()), image.replace("Ask", "Asc")),
+    )
+    expect run_command(command).stdout.lines().last_items(2)
+      == ["new        help", "1 new, 4 unchanged, 0 broken steps"]
+    expect picture("help") == image
+  })
+}
+
+test "files that the manual doesn't name are left alone" with scenarios {
+  others = ["shots/retired.svg", "shots/home.png", "shots/home", "shots/old/home.svg"]
+  with_tool(() => {
+    for path in others { write_file(path, "mine") }
+    expect run_command(command).exit_code == 0
+    expect others.all(path => read_file(path) == "mine")
+  })
+}
+
+test "a run that's stopped while a session is still working changes no picture" with scenarios {
+  with_tool(() => {
+    for name in names { write_file("shots/{name}.svg", "old") }
+    write_file("app", acme.replace(`"label": "Pay"`, `"label": "Pay", "hangs": 1`))
+    process = start_command("{command} --timeout 1m")
+    wait(30s)
+    process.signal(each(unix.SignalKind.kill, :int))
+    expect process.wait_for_exit(1s) is some(code) and code != 0
+    expect all_pictures().all(image => image == "old")
   })
 }
 

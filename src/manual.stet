@@ -45,6 +45,9 @@ pub data Mistake { line_number: Int, problem: Problem }
 type Line = picture(name: Text) | step(Action) | undo(action: Action, by: Action)
 
 pub fn parse(text: Str) -> Manual {
+  // Images and files go by name, so no two pictures may share one.
+  claim if succeeds { has_distinct_names(result.pictures) }
+
   var manual = Manual {}, names = Set<Text>(), is_in_recipe = false
   for index, line in text.trim_prefix("\u{feff}").lines() {
     if line.is_blank() or line.trim_start().starts_with("#") { continue }
@@ -71,6 +74,12 @@ pub fn parse(text: Str) -> Manual {
   }
 
   manual
+}
+
+spec fn has_distinct_names(pictures: [Picture]) -> Bool {
+  every later in 0..pictures.size {
+    every earlier in 0..later { pictures[earlier].name != pictures[later].name }
+  }
 }
 
 fn parse_line(line: Str) -> Line {
