@@ -205,6 +205,20 @@ test "a picture that can't be saved doesn't stop the others" with scenarios {
   })
 }
 
+test "lost work exits with 3, even if a step is broken too" with scenarios {
+  with_tool(() => {
+    write_file("app", acme.replace(`"Billing"`, `"Plans"`))
+    unread = start_command(command)
+    unread.close_output()
+    expect unread.wait_for_exit(1m) == 3
+    expect unread.stderr().starts_with("retake: the report is incomplete: ")
+    expect picture("help").contains("Ask us")
+
+    write_file("other/home.svg/inside", "")
+    expect run_command("manual app other").exit_code == 3
+  })
+}
+
 test "a picture is new if its file differs by a single byte" with scenarios {
   with_tool(() => {
     expect run_command(command).exit_code == 0

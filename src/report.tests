@@ -1,3 +1,61 @@
+import ./findings { FailedUndo }
+import ./samples { Button, Recipes, clicks, generated_manual, manual_of }
+
+test "pictures come in the manual's order, and then broken steps and bad undos, each sorted" {
+  var findings = Findings.new()
+  findings.add_failed_undo(FailedUndo { action: :click("y"), by: :back, trouble: :not_restored })
+  findings.add_broken(BrokenStep { path: clicks("c"), trouble: :timed_out })
+  findings.add_broken(BrokenStep { path: clicks("ab"), trouble: :refused("no such button") })
+  findings.add_failed_undo(FailedUndo { action: :click("x"), by: :click("z"), trouble: :gone })
+
+  pictures = manual_of(["y", "c", "ab", "x", "a", "abc"]).pictures
+  outcomes = [Outcome.new, :kept, :missing, :unsaved("the disk is full"), :unchanged, :kept]
+  expect text(pictures, outcomes, findings).lines() == [
+    "new        y",
+    "kept       c",
+    "missing    ab",
+    "unsaved    x: the disk is full",
+    "unchanged  a",
+    "kept       abc",
+    "broken     click a > click b: no such button (2 pictures beneath it)",
+    "broken     click c: it timed out (1 picture beneath it)",
+    "bad undo   click x -> click z: the session crashed",
+    "bad undo   click y -> back: it didn't bring back the screen",
+    "1 new, 1 unchanged, 2 kept, 1 missing, 1 unsaved, 2 broken steps",
+  ]
+}
+
+fn report_after(broken: [Picture], bad_undos: [Button]) -> Text {
+  var findings = Findings.new()
+  for picture in broken {
+    findings.add_broken(BrokenStep { path: picture.recipe, trouble: :gone })
+  }
+
+  for button in bad_undos {
+    findings.add_failed_undo(FailedUndo { action: :click(button.name), by: :back, trouble: :gone })
+  }
+
+  text([], [], findings)
+}
+
+test "each trouble gets one line, however often and in whatever order it was found" (
+  paths: Recipes,
+  bad_undos: List<Button>,
+) {
+  broken = generated_manual(paths, []).pictures
+  printed = report_after(broken, bad_undos)
+  expect printed == report_after(broken.reversed() + broken, bad_undos.reversed() + bad_undos)
+  expect printed.lines().count(line => line.starts_with("broken")) == Set.of(paths).size
+  expect printed.lines().count(line => line.starts_with("bad undo")) == Set.of(bad_undos).size
+}
+
+test "text from the app can't add a line to the report, or control the terminal" {
+  var findings = Findings.new()
+  findings.add_broken(BrokenStep { path: [], trouble: :refused("a\nnew        b\u{1b}[2J") })
+  expect text([], [], findings).lines()[0]
+    == "broken     a fresh account: a\u{fffd}new        b\u{fffd}[2J (0 pictures beneath it)"
+}
+
 test "every count in the summary is written the same way" {
   outcomes = [Outcome.new, :unchanged, :kept].repeat(1000)
   expect summary(outcomes, 1000) == "1,000 new, 1,000 unchanged, 1,000 kept, 1,000 broken steps"
