@@ -21,6 +21,15 @@ pub fn next_move(done: [Action]?, recipe: [Action], undos: Undos) -> Move {
     result is not :reset
   }
 
+  // That holds even if it shares steps with the recipe that have no undo, and it keeps those steps.
+  claim if done is some(actions) {
+    (result is :reset) == any index, action in actions {
+      not undos.has(action) and not recipe.starts_with(actions[..index + 1])
+    }
+  }
+
+  claim if result is :undo(_, _) { done is some(actions) and not recipe.starts_with(actions) }
+
   actions = done else return :reset
   surplus = actions[actions.common_prefix(recipe).size..]
   latest = surplus.last() else {

@@ -49,6 +49,11 @@ spec fn Session.is_showing(self, image: Text) -> Bool {
   @trail is some(trail) and trail.screens.last() == image
 }
 
+// The screen of the fresh account, and the one after each action that hasn't been undone.
+spec fn Session.screens(self) -> [Text] {
+  if @trail is some(trail) { trail.screens } else { [] }
+}
+
 pub fn Session.reset(edit self) {
   claim @id.seat == old @id.seat and @id.generation > old @id.generation
   claim if fails { @actions() is none }
@@ -80,6 +85,7 @@ pub fn Session.perform(edit self, action: Action) {
       and (old self).actions() is some(earlier)
       and @actions() is some(actions)
       and actions == earlier + [action]
+      and @screens().starts_with((old self).screens())
   }
 
   claim if succeeds {
@@ -107,6 +113,7 @@ pub fn Session.undo(edit self, by: Action) {
       and (old self).actions() is some(earlier)
       and @actions() is some(actions)
       and actions == earlier[..earlier.size - 1]
+      and (old self).screens().starts_with(@screens())
   }
 
   claim if succeeds {

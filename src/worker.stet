@@ -25,6 +25,8 @@ shared port Work = Shares { next }
 pub type SessionCount = Int where it >= 1
 
 pub fn retake_all(book: Manual, sessions: SessionCount, patience: Patience) -> Findings {
+  claim before retake(_, _, undos) { identical(undos, book.undos) }
+
   tour = Tree.merge(book.pictures).tour(book.undos)
   if tour.is_empty() { return Findings.new() }
 
@@ -50,6 +52,9 @@ fn retake(edit session: Session, picture: Picture, undos: Undos) {
   claim before Session.undo(current, by) {
     current.actions() is some(done) and done.last() is some(latest) and undos.get(latest) == by
   }
+
+  // A picture is only given up if it's beneath a broken step.
+  claim Found.add_image called or last Found.is_blocked(picture: picture) returned true
 
   // No failure of an undo is passed over.
   claim after Session.undo(_, _) failed _ { Found.add_failed_undo called }

@@ -21,6 +21,12 @@ test "a session starts over if any action in its way has no undo" {
   expect Browser.log == "!axb!ayb"
 }
 
+test "a session keeps a shared step that has no undo" {
+  book = manual_of(["xa", "xb"], undoable: "ab")
+  expect images(book, retake_all(book, 1, patience)) == "<xa> <xb>"
+  expect Browser.log == "!xa<b"
+}
+
 test "after two failures, a session is rebuilt and the picture is still taken" {
   fault = each(Fault.all)
   Browser.faults["ac"] = [fault, fault]
