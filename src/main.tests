@@ -5,6 +5,8 @@ import server/scenarios {
   CommandResult, check_concurrent, power_loss, read_file, run_command, start_command, wait,
   write_file,
 }
+import ./model { Design }
+import ./samples { Button, Recipes }
 
 const recipes = """
   undo click Settings -> back
@@ -276,6 +278,46 @@ test "bad input is refused, with where it's wrong" with scenarios {
 
     write_file("manual", "picture a\npicture a\n")
     expect run_command(command) == refusal("manual:2: another picture has this name")
+  })
+}
+
+type FewSessions = Int where 1 <= it <= 4
+
+test "the pictures and the report agree with following each recipe from a fresh account" (
+  design: Design,
+  book: Recipes,
+  undoable: List<Button>,
+  sessions: FewSessions,
+) with scenarios {
+  with_tool(() => {
+    write_file("app", design.app_file())
+    write_file("manual", model.manual_file(book, undoable))
+    for index in 0..book.size { write_file("shots/{index}.svg", "old") }
+    result = run_command("{command} -j {sessions}")
+
+    var expected = List<Text>(), broken = Set<Text>()
+    for index, recipe in book {
+      image = picture("{index}")
+      match design.follow(recipe) {
+        :shows(title, mark) => {
+          expect image.contains(">{title}</text>") and image.contains(">Mark: {mark}.</text>")
+          expect image.contains("translate(32 52)")  // It has slid all the way to its place.
+          expected.push("new        {index}")
+        }
+        :breaks(path, trouble) => {
+          expect image == "old"
+          expected.push("kept       {index}")
+          step = path.map(button => "click {button.name}").join(" > ")
+          beneath = book.count(other => other.starts_with(path)).with_noun("picture", "pictures")
+          broken.add("broken     {step}: {trouble} ({beneath} beneath it)")
+        }
+      }
+    }
+
+    // Which bad undos are met depends on how the work was divided.
+    lines = result.stdout.lines().filter(line => not line.starts_with("bad undo"))
+    expect lines[..lines.size - 1].join("\n") == (expected + broken.keys().sorted()).join("\n")
+    expect result.exit_code == if broken.is_empty() { 0 } else { 1 }
   })
 }
 

@@ -47,7 +47,10 @@ def retake(app_name):
 def check_pictures(app_name_of):
     assert len(os.listdir("shots")) == 200
     for picture, texts in expected.items():
-        shown = set(xml.parse(f"shots/{picture}.svg").getroot().itertext())
+        image = xml.parse(f"shots/{picture}.svg").getroot()
+        content = image.find("{http://www.w3.org/2000/svg}g")
+        assert content.get("transform") == "translate(32 52)", f"{picture} was still sliding"
+        shown = set(image.itertext())
         assert texts | {app_name_of(picture)} <= shown, (picture, shown)
 
 
