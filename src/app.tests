@@ -47,5 +47,11 @@ test problem_after {
   `"start": "home"`, `"start": "hom"`                         => "there's no screen 'hom'"
   `"opens": "profile"`, `"opens": "x"`                        => "there's no screen 'x'"
   `{"label": "Save",`, `{"label": "Save"}, {"label": "Save",` => "the screen 'profile' has two buttons 'Save'"
+  `"name": "Acme"`, `"name": "Acme", "accent": "#fff"`        => `"accent": must be a color such as #2563eb`
   `"name": "Acme"`, `"name": "Acme", "accent": "red"`         => `"accent": must be a color such as #2563eb`
+}
+
+// Otherwise a misspelled delay would be ignored, with nothing to show for it.
+test "an unknown field is refused" {
+  expect problem_after(`"title": "Home"`, `"title": "Home", "slide_sm": 5`).contains("slide_sm")
 }

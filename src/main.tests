@@ -235,6 +235,17 @@ test "a picture is new if its file differs by a single byte" with scenarios {
   })
 }
 
+test "pictures whose names nearly match each get their own file" with scenarios {
+  long = "x".repeat(200)
+  (taken, kept) = each(("a-b", "a_b"), ("a_b", "a-b"), ("01", "1"), ("{long}a", "{long}b"))
+  with_tool(() => {
+    write_file("shots/{kept}.svg", "old")
+    write_file("manual", "picture {taken}\npicture {kept}\n  click Absent")
+    expect run_command(command).exit_code == 1
+    expect picture(taken).contains("Home") and picture(kept) == "old"
+  })
+}
+
 test "files that the manual doesn't name are left alone" with scenarios {
   others = ["shots/retired.svg", "shots/home.png", "shots/home", "shots/old/home.svg"]
   with_tool(() => {
@@ -260,6 +271,13 @@ test "a manual may have no pictures" with scenarios {
   with_tool(() => {
     write_file("manual", "")
     expect run_command(command) == printed(0, ["0 new, 0 unchanged, 0 broken steps"])
+  })
+}
+
+test "--settle may be from 1ms to half the timeout" with scenarios {
+  (settle, exit_code) = each(("999us", 2), ("1ms", 0), ("2500ms", 0), ("2501ms", 2))
+  with_tool(() => {
+    expect run_command("{command} --settle {settle}").exit_code == exit_code
   })
 }
 

@@ -47,6 +47,7 @@ test mistake_in {
   "picture a\nundo click A -> back\n  back" => (3, :stray_action)
   "picture"                                 => (1, :bad_name)
   "picture Home"                            => (1, :bad_name)
+  "picture a.b"                             => (1, :bad_name)
   "picture ../home"                         => (1, :bad_name)
   "picture a\n\npicture a"                  => (3, :repeated_name)
   "undo click A"                            => (1, :bad_undo)

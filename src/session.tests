@@ -64,6 +64,14 @@ test "a reset that times out leaves the session lost" {
   expect session.actions() is none
 }
 
+test "a reset that hangs is given up at the timeout" {
+  sim.set_max_delay(0ms)
+  Browser.faults[""] = [Fault.hang]
+  start = Clock.monotonic()
+  expect session_after("") fails :timed_out
+  expect Clock.monotonic() - start == patience.timeout
+}
+
 test "an undo that doesn't bring back the screen leaves the session lost" {
   Browser.dead_ends.add("ab")
   var session = session_after("ab")
