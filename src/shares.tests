@@ -13,6 +13,12 @@ test "an idle session takes over whole branches" {
   expect shares.next(1) == 4
 }
 
+test "a fork near the end of a stretch isn't worth splitting at" {
+  tour = manual_of(["aa", "ab", "ac", "ad", "ae", "af", "ag", "b"]).pictures
+  var shares = Shares.new(tour, 2)
+  expect shares.next(1) == 4
+}
+
 test "in whatever order sessions ask, each picture is handed out once" (
   recipes: Recipes,
   turns: List<Seat>,

@@ -60,6 +60,39 @@ test "calls for an earlier generation change nothing" {
   expect is_on(second, "Home")
 }
 
+test "a reset that arrives twice doesn't wipe the account" {
+  expect Browser.reset(first) == :ready and Browser.act(first, :click("Reports")) == :done
+  expect Browser.reset(first) == :ready
+  expect is_on(first, "Reports")
+}
+
+const slow_form = `
+  {
+    "name": "Acme", "start": "home", "sign_up_ms": 300,
+    "screens": {
+      "home": {
+        "title": "Home", "load_ms": 200, "fields": ["Name"],
+        "buttons": [{"label": "Next", "opens": "last"}]
+      },
+      "last": {"title": "Last", "buttons": [{"label": "Next", "crashes": 1}]}
+    }
+  }
+  `
+
+test "a screen starts to load when it opens, and at no other time"
+    with Simulated = Seats.new(app.parse(slow_form)), Browser = StandIn {} {
+  expect Browser.reset(first) == :ready and frame_of(first).is_loading
+
+  _ = tasks.sleep(200ms)
+  expect Browser.act(first, :fill("Name", "Ada")) == :done and not frame_of(first).is_loading
+}
+
+test "buttons with the same label count their clicks apart"
+    with Simulated = Seats.new(app.parse(slow_form)), Browser = StandIn {} {
+  expect Browser.reset(first) == :ready and Browser.act(first, :click("Next")) == :done
+  expect Browser.act(first, :click("Next")) == :gone
+}
+
 test "a button hangs after taking effect, then crashes, and then works" {
   expect Browser.reset(first) == :ready
   expect tasks.limit_waits(1s, () => Browser.act(first, :click("Export"))) == :timed_out

@@ -15,6 +15,7 @@ test "a picture comes before those beneath it, and branches keep the manual's or
 
 test "a branch that can't be undone comes last" {
   expect toured(["ax", "ab", "x", "c"], "abc") == "c ab ax x"
+  expect toured(["abx", "c"], "abc") == "c abx"
 }
 
 test "a tour has each picture once, and never returns to a branch" (

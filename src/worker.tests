@@ -21,6 +21,12 @@ test "a session starts over if any action in its way has no undo" {
   expect Browser.log == "!axb!ayb"
 }
 
+test "a session leaves what it can't undo until last, and so needn't start over" {
+  book = manual_of(["x", "a"], undoable: "a")
+  expect images(book, retake_all(book, 1, patience)) == "<x> <a>"
+  expect Browser.log == "!a<x"
+}
+
 test "a session keeps a shared step that has no undo" {
   book = manual_of(["xa", "xb"], undoable: "ab")
   expect images(book, retake_all(book, 1, patience)) == "<xa> <xb>"
@@ -108,6 +114,15 @@ test "sessions work at the same time, and no more of them than were asked for" {
 
   // One session would wait for 23 screens.
   expect Clock.monotonic() - start < patience.settle * 10
+}
+
+test "a large manual uses all the sessions that were asked for" {
+  recipes = List.filled_by(200, number => number.zero_pad(3))
+  book = manual_of(recipes.map(letters => letters[..]), undoable: "0123456789")
+  sessions = each(2, 20)
+  expect images(book, retake_all(book, sessions, patience))
+    == recipes.map(letters => "<{letters}>").join(" ")
+  expect Browser.seats_used() == sessions
 }
 
 test "sessions that run into the same broken step list it once" {
