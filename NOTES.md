@@ -32,3 +32,5 @@
 - Files in the folder that the manual doesn't name are left alone.
 - A second run on the same folder waits for the first.
 - Pictures are reported in the manual's order, and then broken steps and bad undos, each sorted.
+- A run that both loses work and finds a broken step exits with 3.
+- A control character in the report is replaced, so that the app's text can't add a line to it.

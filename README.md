@@ -71,20 +71,29 @@ action did: `retake` checks that the earlier screen returns, but can't see the o
 
 ## What's proved and what's tested
 
-Proved:
-- A picture is taken only when the session's actions since its reset, less those undone, exactly
-  match the recipe. An action counts only once the browser has confirmed it, and only the manual's
-  undo for it can take it back.
-- After a timeout or any other trouble, a session does nothing until it has been reset.
-- No picture is of a screen that says it's loading.
-- A picture beneath a step that's listed as broken is never written, and no picture is removed.
-- No broken step is listed twice, and no picture is handed to two sessions.
-- A picture counts as unchanged only if its file holds the image that was taken.
+The proofs take the browser at its word, and are about the manual as it was read.
 
-Checked on every run: each picture was taken, or is beneath a broken step.
+| Proved | Where the proof stops, and tests take over |
+|-|-|
+| A picture is taken only when the session's actions since its reset, less those undone, exactly match the recipe. An action counts only once the browser has confirmed it. | That the stand-in does what it confirms, and ignores calls from before a reset |
+| Only the manual's undo can take an action back, and only if the earlier screen returns. | That a bad undo isn't used for later pictures |
+| After a timeout or any other trouble, a session does nothing until it has been reset. | That a wait is given up at `--timeout` |
+| The next move that's chosen is to start over only if the session is lost, or an action in its way has no usable undo. | The tour's order, which keeps such moves rare |
+| A picture is of a screen that five looks in a row found loaded and the same. The four pauses between them add up to at least `--settle`. | That a pause really sleeps for its time |
+| No place in the tour is handed to two sessions. | That the tour has each picture once, and that up to `--sessions` sessions work at once |
+| No broken step or bad undo is listed twice. | Deciding that a step is broken, and sorting and printing the report |
+| Nothing is saved until the sessions have finished. A picture beneath a step that they list as broken is never written, and no file is removed. | That a second run waits for the first |
+| No two pictures have the same name, and each is saved only with the image that's filed under its name. | That different names are different files |
+| A picture is `unchanged` only if its file holds that image, and `new` only if the file was missing or different and has been saved. Either way it has been synced. It's `kept` or `missing` only beneath a broken step, by whether its file exists. | That a save leaves a whole picture after a crash, a power cut or a disk failure |
 
-Only tested: reading the two files, the tree, the stand-in and its drawing, waiting for movement to
-stop, noticing a bad undo, deciding that a step is broken, passing each image on to be saved, and
-printing the report. The worker is compared with a plain model on generated manuals and faults, and
-simulated with lost and late calls. Saving is simulated with crashes, power cuts and a failing disk.
-A script runs two hundred pictures through the built program.
+Checked on every run: each picture was taken, or is beneath a broken step. If not, the run panics.
+
+Also only tested: reading the two files, the drawing, the exit codes, and that a run ends and takes
+the pictures that it can. The worker alone, and the whole command, are compared with plain models
+on generated manuals and faults. Settling is tried on screens that change with the clock. Simulations
+lose and delay calls, race sessions and runs, and fail the disk and the power. A script runs two
+hundred pictures through the built program.
+
+Neither proved nor tested, since `retake` can't see them: a screen that changes and changes back
+between two looks, one that moves again after a rest longer than `--settle`, and an undo that
+leaves something behind on another screen.
