@@ -163,6 +163,32 @@ test "an undo that doesn't undo is reported, and spoils no picture" with scenari
   })
 }
 
+test "a recipe's `back` goes where it would in a fresh account, whatever was undone before"
+    with scenarios {
+  with_tool(() => {
+    // Cancel brings back the earlier screen, but leaves the bill in the history.
+    write_file(
+      "app",
+      acme.replace(`"Pay", "sets": {"paid": "yes"}`, `"Cancel", "opens": "settings"`),
+    )
+    write_file(
+      "manual",
+      """
+        undo click Billing -> click Cancel
+        picture billing
+          click Settings
+          click Billing
+        picture home
+          click Settings
+          back
+        """,
+    )
+    expect run_command(command)
+      == printed(0, ["new        billing", "new        home", "2 new, 0 unchanged, 0 broken steps"])
+    expect picture("home").contains(">Home</text>")
+  })
+}
+
 // Runs a command that takes every picture, and returns how long it took in whole seconds.
 fn seconds_with(options: Str) -> Int {
   start = Clock.monotonic()
