@@ -5,7 +5,7 @@ import server/scenarios {
   CommandResult, check_concurrent, power_loss, read_file, run_command, start_command, wait,
   write_file,
 }
-import ./model { Design }
+import ./model { Design, Links, Step }
 import ./samples { Button, Recipes }
 
 const recipes = """
@@ -327,15 +327,15 @@ test "bad input is refused, with where it's wrong" with scenarios {
 
 type FewSessions = Int where 1 <= it <= 4
 
-test "the pictures and the report agree with following each recipe from a fresh account" (
+fn expect_agreement_with_model(
   design: Design,
-  book: Recipes,
-  undoable: List<Button>,
+  book: [List<Step>],
+  undos: Map<Step, Step>,
   sessions: FewSessions,
-) with scenarios {
+) {
   with_tool(() => {
     write_file("app", design.app_file())
-    write_file("manual", model.manual_file(book, undoable))
+    write_file("manual", model.manual_file(book, undos))
     for index in 0..book.size { write_file("shots/{index}.svg", "old") }
     result = run_command("{command} -j {sessions}")
 
@@ -351,9 +351,9 @@ test "the pictures and the report agree with following each recipe from a fresh 
         :breaks(path, trouble) => {
           expect image == "old"
           expected.push("kept       {index}")
-          step = path.map(button => "click {button.name}").join(" > ")
+          place = path.map(step => step.line()).join(" > ")
           beneath = book.count(other => other.starts_with(path)).with_noun("picture", "pictures")
-          broken.add("broken     {step}: {trouble} ({beneath} beneath it)")
+          broken.add("broken     {place}: {trouble} ({beneath} beneath it)")
         }
       }
     }
@@ -363,6 +363,28 @@ test "the pictures and the report agree with following each recipe from a fresh 
     expect lines[..lines.size - 1].join("\n") == (expected + broken.keys().sorted()).join("\n")
     expect result.exit_code == if broken.is_empty() { 0 } else { 1 }
   })
+}
+
+test "the pictures and the report agree with following each recipe from a fresh account" (
+  design: Design,
+  clicks: Recipes,
+  undoable: List<Button>,
+  sessions: FewSessions,
+) with scenarios {
+  book = clicks.map(buttons => buttons.map(button => Step.click(button)))
+  undos = Map.of(undoable, button => (Step.click(button), Step.back))
+  expect_agreement_with_model(design, book, undos, sessions)
+}
+
+// An undo that brings back the earlier screen may still leave a different history.
+test "whatever undoes what, no picture or broken step depends on the recipes before it" (
+  links: Links,
+  undone_by: [Step; 4],
+  sessions: FewSessions,
+) with scenarios {
+  var undos = Map<Step, Step>()
+  for index, step in model.every_step { undos[step] = undone_by[index] }
+  expect_agreement_with_model(links.design(), model.every_recipe(3), undos, sessions)
 }
 
 test "whatever fails, each picture is whole, and another run finishes the job" with scenarios {

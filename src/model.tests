@@ -1,8 +1,9 @@
 // Small generated apps, and a plain model of what a recipe comes to in one. The model follows the
 // recipe from a fresh account, and shares no code with the worker or the stand-in.
+import arrays
 import json
 import ./app { App, Screen }
-import ./samples { Button, Clicks }
+import ./samples { Button }
 
 type Place = home | inbox | shop
 type Delay = Int where 0 <= it <= 500
@@ -24,13 +25,54 @@ data Control { opens: Place?, leaves_mark: Bool, condition: Condition }
 data Page { controls: [Control; 3], load_ms: Delay, slide_ms: Delay }
 pub data Design { pages: [Page; 3] }
 
-pub type Ending = shows(title: Text, mark: Text) | breaks(path: List<Button>, trouble: Text)
+// The screen that each button of each screen opens.
+pub data Links { opens: [[Place?; 3]; 3] }
 
-pub fn Design.follow(self, recipe: [Button]) -> Ending {
-  var place = Place.home, mark = ""
-  for index, button in recipe {
-    control = @pages[Int(place)].controls[Int(button)]
+// Every button works and leaves no mark, so that many undos bring back the earlier screen.
+pub fn Links.design(self) -> Design {
+  pages = arrays.map(@opens, places => Page {
+    controls: arrays.map(places, opens => Control { opens, leaves_mark: false, condition: :sound }),
+    load_ms: 0,
+    slide_ms: 0,
+  })
+
+  Design { pages }
+}
+
+pub type Step = click(Button) | back
+
+pub fn Step.line(self) -> Text {
+  match self {
+    :click(button) => "click {button.name}"
+    :back => "back"
+  }
+}
+
+pub const every_step: List<Step> = [:click(:a), :click(:b), :click(:c), :back]
+
+// Every recipe of at most this many steps, shortest first.
+pub fn every_recipe(max_steps: Size) -> List<List<Step>> {
+  var recipes: List<List<Step>> = [[]], longest: List<List<Step>> = [[]]
+  for _ in 0..max_steps {
+    longest = longest.flat_map(recipe => every_step.map(step => recipe + [step]))
+    recipes.extend(longest)
+  }
+
+  recipes
+}
+
+pub type Ending = shows(title: Text, mark: Text) | breaks(path: List<Step>, trouble: Text)
+
+pub fn Design.follow(self, recipe: [Step]) -> Ending {
+  var place = Place.home, history = List<Place>(), mark = ""
+  for index, step in recipe {
     path = recipe[..index + 1]
+    :click(button) = step else {
+      place = history.pop() else return :breaks(path, "there's no screen to go back to")
+      continue
+    }
+
+    control = @pages[Int(place)].controls[Int(button)]
     match control.condition {
       :hanging => return :breaks(path, "it timed out")
       :crashing => return :breaks(path, "the session crashed")
@@ -39,7 +81,10 @@ pub fn Design.follow(self, recipe: [Button]) -> Ending {
     }
 
     if control.leaves_mark { mark = button.name }
-    place = control.opens else place
+    if control.opens is some(next) {
+      history.push(place)
+      place = next
+    }
   }
 
   :shows(place.name, mark)
@@ -77,12 +122,12 @@ fn Page.screen(self, place: Place) -> Screen {
 }
 
 // Each picture is named for its position.
-pub fn manual_file(recipes: [Clicks], undoable: [Button]) -> Text {
+pub fn manual_file(recipes: [List<Step>], undos: Map<Step, Step>) -> Text {
   var text = ""
-  for button in Set.of(undoable) { text += "undo click {button.name} -> back\n" }
+  for step, by in undos { text += "undo {step.line()} -> {by.line()}\n" }
   for index, recipe in recipes {
     text += "picture {index}\n"
-    for button in recipe { text += "  click {button.name}\n" }
+    for step in recipe { text += "  {step.line()}\n" }
   }
 
   text
