@@ -12,7 +12,7 @@
 
 ## Rules that must always hold
 1. A picture shows my recipe and nothing else: it's taken only when the session's actions, less
-   those undone, exactly match the recipe.
+   those undone, exactly match the recipe. Its `back` goes where it would in a fresh account.
 2. No picture shows a screen that's still loading or moving.
 3. A session that timed out mid-action, or got lost in any other way, is reset before it's used again.
 4. A broken step never costs me an old picture: all those beneath it stay as they were.

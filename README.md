@@ -58,6 +58,8 @@ picture profile
 The actions are `click LABEL`, `fill FIELD = TEXT` and `back`. A picture's name is made of a to z,
 0 to 9, `-` and `_`, and it's saved as NAME.svg. Declare an undo only if it takes back all that the
 action did: `retake` checks that the earlier screen returns, but can't see the other screens.
+An undo may leave the browser's history changed, as a click of Cancel does, so a session starts over
+rather than do a recipe's `back` after an undo.
 
 ## The stand-in app
 
@@ -78,7 +80,8 @@ The proofs take the browser at its word, and are about the manual as it was read
 | A picture is taken only when the session's actions since its reset, less those undone, exactly match the recipe. An action counts only once the browser has confirmed it. | That the stand-in does what it confirms, and ignores calls from before a reset |
 | Only the manual's undo can take an action back, and only if the earlier screen returns. | That a bad undo isn't used for later pictures |
 | After a timeout or any other trouble, a session does nothing until it has been reset. | That a wait is given up at `--timeout` |
-| The next move that's chosen is to start over only if the session is lost, or an action in its way has no usable undo. | The tour's order, which keeps such moves rare |
+| A recipe's `back` is only done by a session that has undone nothing since its reset. | That nothing but an undo leaves a different history |
+| The next move that's chosen is to start over only if the session is lost, an action in its way has no usable undo, or the recipe's `back` would come after an undo. | The tour's order, which keeps such moves rare |
 | A picture is of a screen that five looks in a row found loaded and the same. The four pauses between them add up to at least `--settle`. | That a pause really sleeps for its time |
 | No place in the tour is handed to two sessions. | That the tour has each picture once, and that up to `--sessions` sessions work at once |
 | No broken step or bad undo is listed twice. | Deciding that a step is broken, and sorting and printing the report |

@@ -6,9 +6,9 @@ pub type Button = a | b | c
 pub type Clicks = List<Button> where it.size <= 4
 pub type Recipes = List<Clicks> where it.size <= 12
 
-// Each letter is the label of a button to click.
+// Each letter is the label of a button to click, except that < is `back`.
 pub fn clicks(letters: Str) -> List<Action> {
-  letters.char_list().map(letter => Action.click("{letter}"))
+  letters.char_list().map(letter => if letter == '<' { Action.back } else { :click("{letter}") })
 }
 
 // Each picture is named for its letters, and `back` undoes a click of each undoable letter.

@@ -26,7 +26,7 @@ pub Trouble is Shown {
 }
 
 // `screens` has the settled screen of the fresh account, and the one after each action.
-type Trail { actions: List<Action>, screens: List<Text> }
+type Trail { actions: List<Action>, screens: List<Text>, has_undone: Bool = false }
   claim @screens.size == @actions.size + 1
 
 // The trail is none while the session is lost. Each method takes it out before it calls the
@@ -43,6 +43,10 @@ pub fn Session.actions(self) -> [Action]? {
   trail = try @trail
   trail.actions[..]
 }
+
+// An undo brings back the earlier screen, but may leave the browser with a different history, as a
+// click of Cancel does. So until the next reset, there's no telling where `back` leads.
+pub fn Session.has_undone(self) -> Bool { @trail is some(trail) and trail.has_undone }
 
 // The screen that the session last settled on.
 spec fn Session.is_showing(self, image: Text) -> Bool {
@@ -65,6 +69,7 @@ pub fn Session.reset(edit self) {
     last settled_screen(id: @id) returned image and @is_showing(image)
   }
 
+  claim not @has_undone()
   claim Browser.act never called
 
   @trail = none
@@ -76,7 +81,9 @@ pub fn Session.reset(edit self) {
 
 pub fn Session.perform(edit self, action: Action) {
   proved require @actions() is not none
+  proved require if action is :back { not @has_undone() }
   claim @id == old @id
+  claim if succeeds { @has_undone() == (old self).has_undone() }
   claim before Browser.act(id, sent) { id == old @id and sent == action }
   claim Browser.act.calls.size == 1
   claim if fails { @actions() is none }
@@ -97,7 +104,7 @@ pub fn Session.perform(edit self, action: Action) {
   trail = @trail.take() else panic("a lost session has to be reset first")
   send(@id, action, @patience.timeout)
   screen = settled_screen(@id, @patience)
-  @trail = Trail { actions: trail.actions + [action], screens: trail.screens + [screen] }
+  @trail = Trail { ..trail, actions: trail.actions + [action], screens: trail.screens + [screen] }
 }
 
 // Undoes the latest action by another. A redesign may have changed what that one does, so it only
@@ -105,6 +112,7 @@ pub fn Session.perform(edit self, action: Action) {
 pub fn Session.undo(edit self, by: Action) {
   proved require @actions() is some(done) and not done.is_empty()
   claim @id == old @id
+  claim if succeeds { @has_undone() }
   claim before Browser.act(id, sent) { id == old @id and sent == by }
   claim Browser.act.calls.size == 1
   claim if fails { @actions() is none }
@@ -126,10 +134,10 @@ pub fn Session.undo(edit self, by: Action) {
   send(@id, by, @patience.timeout)
   screen = settled_screen(@id, @patience)
 
-  Trail { actions, screens } = take trail
+  Trail { actions, screens, .. } = take trail
   left = actions.size - 1
   if screen != screens[left] { fail Trouble.not_restored }
-  @trail = Trail { actions: actions[..left], screens: screens[..left + 1] }
+  @trail = Trail { actions: actions[..left], screens: screens[..left + 1], has_undone: true }
 }
 
 // The picture is the very frame that settled, since a later one could have moved again.

@@ -62,7 +62,7 @@ fn retake(edit session: Session, picture: Picture, undos: Undos) {
   var failures = List.filled(picture.recipe.size + 1, 0)  // by the length of the step's path
   trusted = trusted_undos(session.actions() else [], undos)
   while not Found.is_blocked(picture) {
-    match route.next_move(session.actions(), picture.recipe, trusted) {
+    match route.next_move(session.actions(), session.has_undone(), picture.recipe, trusted) {
       :take_picture => return Found.add_image(picture.name, session.take_picture(picture.recipe))
       :reset => session.reset() catch trouble { count_failure(edit failures, [], trouble) }
       :perform(index) => session.perform(picture.recipe[index]) catch trouble {

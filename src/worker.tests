@@ -33,6 +33,17 @@ test "a session keeps a shared step that has no undo" {
   expect Browser.log == "!xa<b"
 }
 
+test "a session starts over for a recipe's `back`, but only where it would follow an undo" {
+  (book, log) = each(
+    (manual_of(["ab", "ac<"], undoable: "abc<"), "!ab!ac<"),
+    (manual_of(["ab", "ac", "ac<"], undoable: "abc<"), "!ab<c!ac<"),
+    (manual_of(["ab", "ab<"], undoable: "abc<"), "!ab<"),
+    (manual_of(["a<b", "a<c"], undoable: "abc<"), "!a<b<c"),
+  )
+  expect retake_all(book, 1, patience).broken.is_empty()
+  expect Browser.log == log
+}
+
 test "after two failures, a session is rebuilt and the picture is still taken" {
   fault = each(Fault.all)
   Browser.faults["ac"] = [fault, fault]
