@@ -80,6 +80,13 @@ fn trusted_undos(actions: [Action], declared: Undos) -> Undos {
   claim every action, by in result { declared.get(action) == by }
   claim every action, _ in result { Found.has_failed_undo(action: action) returned false }
 
+  // No undo is left out unless it has failed.
+  claim every action in actions {
+    if declared.has(action) and not result.has(action) {
+      Found.has_failed_undo(action: action) returned true
+    }
+  }
+
   var trusted: Undos = Map()
   for action in actions {
     if declared.get(action) is some(by) and not Found.has_failed_undo(action) {
