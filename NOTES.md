@@ -1,14 +1,23 @@
 # Notes
 
 ## Open questions
+- **How far is a declared undo trusted?** Here it has to bring back the very screen that was there
+  before. One that does, but leaves something behind on another screen, spoils later pictures with
+  no warning. Say that a redesign makes `click Inbox` mark the mail as read: after
+  `undo click Inbox -> back`, another screen is pictured with "Unread 0" in place of "Unread 3". The
+  alternative is to confirm each new picture from a fresh account, which after a full redesign
+  gives up all the time that undos save.
 - **What is a stand-in session?** The spec names no browser or app. Here it's a simulated session
   of an app that a JSON file describes, and its pictures are SVG. A redesign is an edit of that file.
 - **Is one action that fails in two branches one broken step, or two?** Here it's two: a step is an
   action together with all the actions that lead up to it.
 - **What if a step works in one session and then breaks in another?** Here it's broken, and all the
-  old pictures beneath it stay, even those that had been retaken already.
-- **How far is a declared undo trusted?** Here it has to bring back the very screen that was there
-  before. One that does, but leaves something behind on another screen, can't be noticed.
+  old pictures beneath it stay, even those that had been retaken already. Failures in different
+  sessions don't add up, so a button that crashes just three times is broken with one session, and
+  may pass with four.
+- **May one picture's file be a symbolic link to another's?** Here a link is never written through,
+  and is `unsaved` if its picture differs. But it's called `kept` or `unchanged` even when the same
+  run replaces the file that it leads to. The alternative is to refuse a folder with such links.
 
 ## Rules that must always hold
 1. A picture shows my recipe and nothing else: it's taken only when the session's actions, less

@@ -58,8 +58,12 @@ picture profile
 The actions are `click LABEL`, `fill FIELD = TEXT` and `back`. A picture's name is made of a to z,
 0 to 9, `-` and `_`, and it's saved as NAME.svg. Declare an undo only if it takes back all that the
 action did: `retake` checks that the earlier screen returns, but can't see the other screens.
-An undo may leave the browser's history changed, as a click of Cancel does, so a session starts over
-rather than do a recipe's `back` after an undo.
+If an undo leaves something behind there, later pictures show it, with no warning. So look over the
+undos after a redesign, or run without them, which is slower but doesn't have this risk.
+
+An undo may also change the browser's history, as a click of Cancel does. So a session starts over
+rather than do a recipe's `back` after an undo. An undo by `back` is still tried there, and is
+reported as bad if it lands on another screen.
 
 ## The stand-in app
 
@@ -81,13 +85,13 @@ The proofs take the browser at its word, and are about the manual as it was read
 | Only the manual's undo can take an action back, and only if the earlier screen returns. | That a bad undo isn't used for later pictures |
 | After a timeout or any other trouble, a session does nothing until it has been reset. | That a wait is given up at `--timeout` |
 | A recipe's `back` is only done by a session that has undone nothing since its reset. | That nothing but an undo leaves a different history |
-| The next move that's chosen is to start over only if the session is lost, an action in its way has no usable undo, or the recipe's `back` would come after an undo. | The tour's order, which keeps such moves rare |
+| The next move that's chosen is to start over only if the session is lost, an action in its way has no undo or one that has failed, or the recipe's `back` would come after an undo. | The tour's order, which keeps such moves rare |
 | A picture is of a screen that five looks in a row found loaded and the same. The four pauses between them add up to at least `--settle`. | That a pause really sleeps for its time |
 | No place in the tour is handed to two sessions. | That the tour has each picture once, and that up to `--sessions` sessions work at once |
 | No broken step or bad undo is listed twice. | Deciding that a step is broken, and sorting and printing the report |
 | Nothing is saved until the sessions have finished. A picture beneath a step that they list as broken is never written, and no file is removed. | That a second run waits for the first |
-| No two pictures have the same name, and each is saved only with the image that's filed under its name. | That different names are different files |
-| A picture is `unchanged` only if its file holds that image, and `new` only if the file was missing or different and has been saved. Either way it has been synced. It's `kept` or `missing` only beneath a broken step, by whether its file exists. | That a save leaves a whole picture after a crash, a power cut or a disk failure |
+| No two pictures have the same name, and each is saved only with the image that's filed under its name. | That different names are different files. They aren't if you link one to another |
+| A picture is `unchanged` only if its file holds that image, and `new` only if the file was missing or different and has been saved. A new one has been synced, and so has the folder of an unchanged one. It's `kept` or `missing` only beneath a broken step, by whether its file exists. | That a save leaves a whole picture after a crash, a power cut or a disk failure |
 
 Checked on every run: each picture was taken, or is beneath a broken step. If not, the run panics.
 
@@ -99,4 +103,4 @@ hundred pictures through the built program.
 
 Neither proved nor tested, since `retake` can't see them: a screen that changes and changes back
 between two looks, one that moves again after a rest longer than `--settle`, and an undo that
-leaves something behind on another screen.
+leaves something behind on another screen, or lands on one that only looks like the earlier one.

@@ -25,7 +25,7 @@ pub fn update(folder: Path, picture: Picture, findings: Findings) -> Outcome {
       and image == taken.bytes
   }
 
-  // A picture that's called new or unchanged survives a power cut.
+  // A picture that retake has written survives a power cut once it's called new or unchanged.
   claim before io.save(_, _, durable) { durable }
   claim if result is :unchanged { io.sync_parent(path: file_of(folder, picture)) returned _ }
 
