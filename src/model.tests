@@ -1,6 +1,5 @@
 // Small generated apps, and a plain model of what a recipe comes to in one. The model follows the
 // recipe from a fresh account, and shares no code with the worker or the stand-in.
-import arrays
 import json
 import ./app { App, Screen }
 import ./samples { Button }
@@ -30,11 +29,11 @@ pub data Links { opens: [[Place?; 3]; 3] }
 
 // Every button works and leaves no mark, so that many undos bring back the earlier screen.
 pub fn Links.design(self) -> Design {
-  pages = arrays.map(@opens, places => Page {
-    controls: arrays.map(places, opens => Control { opens, leaves_mark: false, condition: :sound }),
-    load_ms: 0,
-    slide_ms: 0,
-  })
+  plain = Control { opens: none, leaves_mark: false, condition: :sound }
+  var pages = [Page { controls: [plain; 3], load_ms: 0, slide_ms: 0 }; 3]
+  for place, row in @opens {
+    for button, opens in row { pages[place].controls[button].opens = opens }
+  }
 
   Design { pages }
 }
