@@ -1,23 +1,7 @@
 # Notes
 
 ## Open questions
-- **How far is a declared undo trusted?** Here it has to bring back the very screen that was there
-  before. One that does, but leaves something behind on another screen, spoils later pictures with
-  no warning. Say that a redesign makes `click Inbox` mark the mail as read: after
-  `undo click Inbox -> back`, another screen is pictured with "Unread 0" in place of "Unread 3". The
-  alternative is to confirm each new picture from a fresh account, which after a full redesign
-  gives up all the time that undos save.
-- **What is a stand-in session?** The spec names no browser or app. Here it's a simulated session
-  of an app that a JSON file describes, and its pictures are SVG. A redesign is an edit of that file.
-- **Is one action that fails in two branches one broken step, or two?** Here it's two: a step is an
-  action together with all the actions that lead up to it.
-- **What if a step works in one session and then breaks in another?** Here it's broken, and all the
-  old pictures beneath it stay, even those that had been retaken already. Failures in different
-  sessions don't add up, so a button that crashes just three times is broken with one session, and
-  may pass with four.
-- **May one picture's file be a symbolic link to another's?** Here a link is never written through,
-  and is `unsaved` if its picture differs. But it's called `kept` or `unchanged` even when the same
-  run replaces the file that it leads to. The alternative is to refuse a folder with such links.
+None.
 
 ## Rules that must always hold
 1. A picture shows my recipe and nothing else: it's taken only when the session's actions, less
@@ -28,10 +12,24 @@
 5. I'm told about each broken step once, however many recipes and sessions run into it.
 6. No picture is forgotten: each is reported as new, as unchanged, or beneath a broken step.
 7. A crash or a full disk leaves each picture whole, either the old one or the new one.
+8. With `--check-undos`, every picture that's called `new` or `unchanged` was taken with no undo
+   since a fresh account, whatever undos my manual declares.
+9. With `--check-undos`, a picture is called spoiled exactly when its two images differ and no
+   broken step is above it.
 
 ## Other rules
-- A step is broken once it has failed three times on the way to one picture. The second and third
-  tries start from a fresh account.
+- A declared undo is trusted if it brings back the very screen that was there before.
+- With `--check-undos`, each picture whose session had undone something since its reset is taken a
+  second time, even if it matches its file, and the second image counts. No other is taken twice.
+- Second takings begin once all the first ones are over, and follow the same rules. A picture
+  that's beneath a broken step by then isn't taken again.
+- A step is an action together with all those that lead up to it, so one action that fails in two
+  branches is two broken steps.
+- A step is broken once it has failed three times on the way to one taking of a picture. The second
+  and third tries start from a fresh account. Failures in different sessions don't add up, so a
+  button that crashes just three times is broken with one session, and may pass with four.
+- A step that breaks late, even in a second taking, keeps every old picture beneath it, including
+  those that had been retaken already.
 - Every screen on the way has to settle, and not only those that are pictured.
 - If a session can't get a fresh account in three tries, that's a broken step above every picture.
 - An undo that fails for any reason is reported once, and isn't used for later pictures in that run.
@@ -39,7 +37,12 @@
 - Nothing is saved until all the sessions have finished, so a run that's stopped before then
   changes no picture.
 - Files in the folder that the manual doesn't name are left alone.
+- A folder with symbolic links isn't refused. A link is never written through, and is `unsaved` if
+  its picture differs. It's called `kept` or `unchanged` even if the same run replaces its target.
 - A second run on the same folder waits for the first.
 - Pictures are reported in the manual's order, and then broken steps and bad undos, each sorted.
-- A run that both loses work and finds a broken step exits with 3.
+  Any spoiled pictures follow, in the manual's order, and the summary then ends with their count.
+- A `spoiled` line lists the actions that the picture's first session had undone since its last
+  reset, each once, sorted as text. A picture that's `unsaved` can be spoiled too.
+- A spoiled picture makes the exit code 1, as a broken step does, unless lost work makes it 3.
 - A control character in the report is replaced, so that the app's text can't add a line to it.
