@@ -26,7 +26,7 @@ pub Trouble is Shown {
 }
 
 // `screens` has the settled screen of the fresh account, and the one after each action.
-type Trail { actions: List<Action>, screens: List<Text>, has_undone: Bool = false }
+type Trail { actions: List<Action>, screens: List<Text>, undone: Set<Action> = Set() }
   claim @screens.size == @actions.size + 1
 
 // The trail is none while the session is lost. Each method takes it out before it calls the
@@ -46,7 +46,12 @@ pub fn Session.actions(self) -> [Action]? {
 
 // An undo brings back the earlier screen, but may leave the browser with a different history, as a
 // click of Cancel does. So until the next reset, there's no telling where `back` leads.
-pub fn Session.has_undone(self) -> Bool { @trail is some(trail) and trail.has_undone }
+pub fn Session.has_undone(self) -> Bool { @trail is some(trail) and not trail.undone.is_empty() }
+
+// Returns the actions that have been undone since the last reset.
+pub fn Session.undone(self) -> Set<Action> {
+  if @trail is some(trail) { trail.undone } else { Set() }
+}
 
 // The screen that the session last settled on.
 spec fn Session.is_showing(self, image: Text) -> Bool {
@@ -134,10 +139,13 @@ pub fn Session.undo(edit self, by: Action) {
   send(@id, by, @patience.timeout)
   screen = settled_screen(@id, @patience)
 
-  Trail { actions, screens, .. } = take trail
+  Trail { actions, screens, undone } = take trail
   left = actions.size - 1
   if screen != screens[left] { fail Trouble.not_restored }
-  @trail = Trail { actions: actions[..left], screens: screens[..left + 1], has_undone: true }
+
+  var all_undone = undone
+  all_undone.add(actions[left])
+  @trail = Trail { actions: actions[..left], screens: screens[..left + 1], undone: all_undone }
 }
 
 // The picture is the very frame that settled, since a later one could have moved again.

@@ -27,6 +27,21 @@ test "a session knows its actions, less those undone" {
   expect Browser.log == "!ab<c!"
 }
 
+test "a session knows what it has undone since its last reset" {
+  var session = session_after("abc")
+  expect session.undone().is_empty()
+
+  session.undo(:back)
+  session.undo(:back)
+  session.perform(:click("c"))
+  session.undo(:back)
+  session.perform(:click("d"))
+  expect session.undone() == Set.of(clicks("bc"))
+
+  session.reset()
+  expect session.undone().is_empty()
+}
+
 test "a picture waits for its screen to load and to stop moving" {
   Browser.loading_looks = each(0, 1, 20)
   Browser.moving_looks = each(0, 1, 20)
