@@ -9,8 +9,12 @@ pub fn BrokenStep.blocks(self, picture: Picture) -> Bool { picture.recipe.starts
 
 pub data FailedUndo { action: Action, by: Action, trouble: Trouble }
 
+// An image that doesn't count, since its session had undone these actions since its reset.
+pub data Suspect { image: Text, undone: Set<Action> }
+
 pub type Findings {
-  images: Map<Text, Text> = Map(),  // by the picture's name
+  images: Map<Text, Text> = Map(),       // those that count, by the picture's name
+  suspects: Map<Text, Suspect> = Map(),  // of the pictures that are taken twice
   pub readonly broken: List<BrokenStep> = [],
   pub readonly failed_undos: List<FailedUndo> = [],
 }
@@ -34,6 +38,10 @@ pub fn Findings.add_image(edit self, name: Str, take image: Text) {
   claim @broken == old @broken and @failed_undos == old @failed_undos
 
   @images[name] = image
+}
+
+pub fn Findings.add_suspect(edit self, name: Str, take suspect: Suspect) {
+  @suspects[name] = suspect
 }
 
 pub fn Findings.add_broken(edit self, take step: BrokenStep) {
@@ -66,4 +74,12 @@ pub fn Findings.image_of(self, picture: Picture) -> Text? {
 
   if @is_blocked(picture) { return none }
   some(@images.get(picture.name) else panic("a session skips only what a broken step blocks"))
+}
+
+// Once the sessions have finished, returns what had been undone before a spoiled picture was first
+// taken, or none if the picture isn't spoiled.
+pub fn Findings.spoiled_by(self, picture: Picture) -> Set<Action>? {
+  first = try @suspects.get(picture.name)
+  second = try @image_of(picture)
+  if first.image == second { none } else { first.undone }
 }

@@ -2,7 +2,7 @@
 import printf
 import ./album { Outcome }
 import ./findings { BrokenStep, Findings }
-import ./manual { Picture }
+import ./manual { Action, Picture }
 
 // `outcomes` has one for each picture.
 pub fn text(pictures: [Picture], outcomes: [Outcome], findings: Findings) -> Text {
@@ -14,7 +14,12 @@ pub fn text(pictures: [Picture], outcomes: [Outcome], findings: Findings) -> Tex
       .map(undo => "bad undo   {undo.action} -> {undo.by}: {undo.trouble}")
       .sorted()
   )
-  lines.push(summary(outcomes, findings.broken.size))
+  spoiled = pictures.filter_map(picture => {
+    findings.spoiled_by(picture).map(undone => spoiled_line(picture.name, undone))
+  })
+
+  lines.extend(spoiled)
+  lines.push(summary(outcomes, findings.broken.size, spoiled.size))
   lines.map(line => "{printf.replace_control_chars(line)}\n").join("")
 }
 
@@ -35,7 +40,12 @@ fn broken_line(step: BrokenStep, pictures: [Picture]) -> Text {
   "broken     {place}: {step.trouble} ({beneath.with_noun("picture", "pictures")} beneath it)"
 }
 
-fn summary(outcomes: [Outcome], broken_steps: Int) -> Text {
+fn spoiled_line(name: Str, undone: Set<Action>) -> Text {
+  actions = undone.map(action => "{action}").sorted().join(", ")
+  "spoiled    {name}: after undoing {actions}"
+}
+
+fn summary(outcomes: [Outcome], broken_steps: Int, spoiled: Int) -> Text {
   var parts: List<Text> = [
     "{outcomes.count(outcome => outcome is :new).with_commas()} new",
     "{outcomes.count(outcome => outcome is :unchanged).with_commas()} unchanged",
@@ -50,5 +60,6 @@ fn summary(outcomes: [Outcome], broken_steps: Int) -> Text {
   }
 
   parts.push(broken_steps.with_noun("broken step", "broken steps"))
+  if spoiled > 0 { parts.push("{spoiled.with_commas()} spoiled") }
   parts.join(", ")
 }

@@ -1,4 +1,4 @@
-import ./findings { FailedUndo }
+import ./findings { FailedUndo, Suspect }
 import ./samples { Button, Recipes, clicks, generated_manual, manual_of }
 
 test "pictures come in the manual's order, and then broken steps and bad undos, each sorted" {
@@ -23,6 +23,35 @@ test "pictures come in the manual's order, and then broken steps and bad undos, 
     "bad undo   click y -> back: it didn't bring back the screen",
     "1 new, 1 unchanged, 2 kept, 1 missing, 1 unsaved, 2 broken steps",
   ]
+}
+
+test "spoiled pictures come last, in the manual's order, unless they're beneath a broken step" {
+  var findings = Findings.new()
+  for name in ["a", "b", "c", "d", "e"] {
+    findings.add_suspect(name, Suspect { image: "first", undone: Set.of(clicks("x")) })
+    findings.add_image(name, if name == "b" { "first" } else { "second" })
+  }
+
+  findings.add_image("f", "only")
+  findings.add_broken(BrokenStep { path: clicks("c"), trouble: :gone })
+  findings.add_failed_undo(FailedUndo { action: :click("y"), by: :back, trouble: :gone })
+
+  pictures = manual_of(["d", "b", "c", "a", "e", "f"]).pictures
+  outcomes = [Outcome.new, :new, :kept, :unchanged, :unsaved("the disk is full"), :new]
+  expect text(pictures, outcomes, findings).lines()[pictures.size..] == [
+    "broken     click c: the session crashed (1 picture beneath it)",
+    "bad undo   click y -> back: the session crashed",
+    "spoiled    d: after undoing click x",
+    "spoiled    a: after undoing click x",
+    "spoiled    e: after undoing click x",
+    "3 new, 1 unchanged, 1 kept, 1 unsaved, 1 broken step, 3 spoiled",
+  ]
+}
+
+test "a spoiled picture's undone actions are sorted as text" {
+  undone = Set.of([Action.fill("A", "1"), :click("a"), :fill("A 1", ""), :back, :click("B")])
+  expect spoiled_line("p", undone)
+    == "spoiled    p: after undoing back, click B, click a, fill A 1 =, fill A = 1"
 }
 
 fn report_after(broken: [Picture], bad_undos: [Button]) -> Text {
@@ -58,5 +87,6 @@ test "text from the app can't add a line to the report, or control the terminal"
 
 test "every count in the summary is written the same way" {
   outcomes = [Outcome.new, :unchanged, :kept].repeat(1000)
-  expect summary(outcomes, 1000) == "1,000 new, 1,000 unchanged, 1,000 kept, 1,000 broken steps"
+  expect summary(outcomes, 1000, 0) == "1,000 new, 1,000 unchanged, 1,000 kept, 1,000 broken steps"
+  expect summary([], 0, 1000) == "0 new, 0 unchanged, 0 broken steps, 1,000 spoiled"
 }
