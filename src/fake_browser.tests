@@ -14,12 +14,19 @@ pub type Fault =
   | vanish  // the call is answered, and then the session crashes
   | flicker
 
-data Tab { generation: Int, letters: Text = "", looks: Int = 0, is_spoiled: Bool = false }
+data Tab {
+  generation: Int,
+  letters: Text = "",
+  looks: Int = 0,
+  is_spoiled: Bool = false,
+  has_leaked: Bool = false,
+}
 
 pub shared type FakeBrowser {
   pub faults: Map<Text, List<Fault?>> = Map(),  // for each visit in turn, and then none
   pub undo_faults: Map<Text, Fault> = Map(),  // for every `back` from there
   pub dead_ends: Set<Text> = Set(),  // where `back` does nothing
+  pub leaks: Set<Text> = Set(),  // where `back` turns all later clicks into capitals
   pub loading_looks: Int = 0,  // how many looks find a screen loading
   pub moving_looks: Int = 0,  // and how many more find it moving
   pub log: Text = "",  // every call that had an effect: ! for a reset, < for back, or the letter
@@ -50,11 +57,12 @@ pub FakeBrowser is Browser {
 
     tab.looks = 0
     if action is :click(letter) {
-      tab.letters += letter
+      tab.letters += if tab.has_leaked { letter.upper_ascii() } else { letter }
       @log += letter
       return @arrive(id.seat)
     }
 
+    if @leaks.has(tab.letters) { tab.has_leaked = true }
     fault = copy @undo_faults.get(tab.letters)
     if fault != :refuse and not @dead_ends.has(tab.letters) { _ = tab.letters.pop() }
     @log += "<"

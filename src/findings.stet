@@ -44,6 +44,8 @@ pub fn Findings.add_suspect(edit self, name: Str, take suspect: Suspect) {
   @suspects[name] = suspect
 }
 
+pub fn Findings.has_suspect(self, picture: Picture) -> Bool { @suspects.has(picture.name) }
+
 pub fn Findings.add_broken(edit self, take step: BrokenStep) {
   claim @broken.any(known => known.path == (old step).path)
   claim @broken.starts_with(old @broken)

@@ -84,6 +84,9 @@ pub fn Session.reset(edit self) {
   @trail = Trail { actions: [], screens: [settled_screen(@id, @patience)] }
 }
 
+// The session is then lost, so nothing more is done in it until it has been reset.
+pub fn Session.abandon(edit self) { @trail = none }
+
 pub fn Session.perform(edit self, action: Action) {
   proved require @actions() is not none
   proved require if action is :back { not @has_undone() }

@@ -1,6 +1,6 @@
 // Takes a manual's pictures, with several sessions that each move from one recipe to the next.
 import tasks
-import ./findings { BrokenStep, FailedUndo, Findings }
+import ./findings { BrokenStep, FailedUndo, Findings, Suspect }
 import ./manual { Action, Manual, Picture, Undos }
 import ./route
 import ./session { Patience, Session, Trouble }
@@ -13,6 +13,8 @@ const max_tries = 3
 
 shared port Found = Findings {
   add_image,
+  add_suspect,
+  has_suspect,
   add_broken,
   add_failed_undo,
   has_failed_undo,
@@ -24,25 +26,48 @@ shared port Work = Shares { next }
 
 pub type SessionCount = Int where it >= 1
 
-pub fn retake_all(book: Manual, sessions: SessionCount, patience: Patience) -> Findings {
-  claim before retake(_, _, undos) { identical(undos, book.undos) }
+// An ordinary run has only one round. One that checks its undos has a first, and then a second for
+// the pictures that were taken after an undo.
+type Round = only | first | second
+
+pub fn retake_all(
+  book: Manual,
+  sessions: SessionCount,
+  patience: Patience,
+  check_undos: Bool = false,
+) -> Findings {
+  claim before retake(_, _, undos, round) {
+    if round is :second { undos.is_empty() } else { identical(undos, book.undos) }
+  }
 
   tour = Tree.merge(book.pictures).tour(book.undos)
-  if tour.is_empty() { return Findings.new() }
 
-  seats = min(sessions, tour.size)
-  with Found = Findings.new(), Work = Shares.new(tour, seats) {
-    tasks.each_index(seats, seat => {
-      var session = Session.new(seat, patience)
-      while Work.next(seat) is some(position) { retake(edit session, tour[position], book.undos) }
-    })
+  // Both rounds use the same sessions. A new one in a used seat would repeat its generations, and
+  // the browser would ignore its reset.
+  var team = List.filled_by(min(sessions, tour.size), seat => Session.new(seat, patience))
+  with Found = Findings.new() {
+    take_round(edit team, tour, book.undos, if check_undos { :first } else { :only })
+    if check_undos {
+      take_round(edit team, tour.filter(picture => Found.has_suspect(picture)), Map(), :second)
+    }
 
     Found.snapshot()
   }
 }
 
+fn take_round(edit team: [Session], tour: [Picture], undos: Undos, round: Round) {
+  if tour.is_empty() { return }
+
+  seats = min(team.size, tour.size)
+  with Work = Shares.new(tour, seats) {
+    tasks.each(edit team[..seats], (seat, session) => {
+      while Work.next(seat) is some(position) { retake(edit session, tour[position], undos, round) }
+    })
+  }
+}
+
 // Goes on until the picture has been taken, or is beneath a broken step.
-fn retake(edit session: Session, picture: Picture, undos: Undos) {
+fn retake(edit session: Session, picture: Picture, undos: Undos, round: Round) {
   // An image is filed under the name of the picture whose recipe it was taken for.
   claim before Found.add_image(name, image) {
     name == picture.name and last Session.take_picture(recipe: picture.recipe) returned image
@@ -54,16 +79,27 @@ fn retake(edit session: Session, picture: Picture, undos: Undos) {
   }
 
   // A picture is only given up if it's beneath a broken step.
-  claim Found.add_image called or last Found.is_blocked(picture: picture) returned true
+  claim Found.add_image called
+    or (round is :first and Found.add_suspect called)
+    or last Found.is_blocked(picture: picture) returned true
 
   // No failure of an undo is passed over.
   claim after Session.undo(_, _) failed _ { Found.add_failed_undo called }
+
+  if round is :second and session.has_undone() { session.abandon() }
 
   var failures = List.filled(picture.recipe.size + 1, 0)  // by the length of the step's path
   trusted = trusted_undos(session.actions() else [], undos)
   while not Found.is_blocked(picture) {
     match route.next_move(session.actions(), session.has_undone(), picture.recipe, trusted) {
-      :take_picture => return Found.add_image(picture.name, session.take_picture(picture.recipe))
+      :take_picture => {
+        image = session.take_picture(picture.recipe)
+        if round is :first and session.has_undone() {
+          return Found.add_suspect(picture.name, Suspect { image, undone: session.undone() })
+        }
+
+        return Found.add_image(picture.name, image)
+      }
       :reset => session.reset() catch trouble { count_failure(edit failures, [], trouble) }
       :perform(index) => session.perform(picture.recipe[index]) catch trouble {
         count_failure(edit failures, picture.recipe[..index + 1], trouble)

@@ -144,6 +144,85 @@ test "sessions that run into the same broken step list it once" {
   expect findings.broken.map(step => step.path) == [clicks("a")]
 }
 
+// Each spoiled picture's name, and the letters that were undone before it was first taken.
+fn spoiled(book: Manual, findings: Findings) -> List<Text> {
+  book.pictures.filter_map(picture => {
+    undone = try findings.spoiled_by(picture)
+    letters = undone.map(action => Text("{action}".trim_prefix("click "))).sorted().join("")
+    "{picture.name} by {letters}"
+  })
+}
+
+test "an undo that leaves something behind is trusted, unless undos are checked" {
+  Browser.leaks.add("b")
+  book = manual_of(["a", "b", "c", "d"], undoable: "abcd")
+  if each(true, false) {
+    findings = retake_all(book, 1, patience, check_undos: true)
+    expect images(book, findings) == "<a> <b> <c> <d>"
+    expect spoiled(book, findings) == ["c by ab", "d by abc"]
+    expect Browser.log == "!a<b<c<d" + "!b!c!d"
+  } else {
+    findings = retake_all(book, 1, patience)
+    expect images(book, findings) == "<a> <b> <C> <D>" and spoiled(book, findings).is_empty()
+    expect Browser.log == "!a<b<c<d"
+  }
+}
+
+test "a check takes again only what came after an undo, and shares steps without undoing any" {
+  (book, first, second) = each(
+    (manual_of([]), "", ""),
+    (manual_of(["a", "ab", "c"]), "!ab!c", ""),
+    (manual_of(["a", "b", "bc", "bd"], undoable: "abcd"), "!a<bc<d", "!bc!bd"),
+    (manual_of(["a", "x", "y"], undoable: "a"), "!a<x!y", "!x"),
+    (manual_of(["ab", "ac", "ac<"], undoable: "abc<"), "!ab<c!ac<", "!ac"),
+  )
+  findings = retake_all(book, 1, patience, check_undos: true)
+  expect findings.broken.is_empty() and spoiled(book, findings).is_empty()
+  expect Browser.log == first + second
+}
+
+test "a first taking that had to start over isn't taken again" {
+  Browser.faults["b"] = [each(Fault.all)]
+  book = manual_of(["a", "b"], undoable: "ab")
+  expect images(book, retake_all(book, 1, patience, check_undos: true)) == "<a> <b>"
+  expect Browser.log == "!a<b!b"
+}
+
+test "after two failures in a second taking, a session is rebuilt and the picture is still taken" {
+  fault = each(Fault.all)
+  Browser.leaks.add("a")
+  Browser.faults["b"] = [fault, fault]
+  book = manual_of(["a", "b"], undoable: "ab")
+  findings = retake_all(book, 1, patience, check_undos: true)
+  expect images(book, findings) == "<a> <b>" and spoiled(book, findings) == ["b by a"]
+  expect Browser.log == "!a<b" + "!b!b!b"
+}
+
+test "a step that breaks in a second taking blocks all that's beneath it, and none is spoiled" {
+  // Every picture is taken at first, and ab is taken twice before the step above it breaks.
+  fault = each(Fault.all)
+  Browser.leaks.add("aa")
+  Browser.faults["a"] = [none, none, fault, fault, fault]
+  book = manual_of(["aa", "ab", "ac", "ad", "b"], undoable: "abcd")
+  findings = retake_all(book, 1, patience, check_undos: true)
+  expect images(book, findings) == "kept kept kept kept <b>"
+  expect findings.broken.map(step => step.path) == [clicks("a")]
+  expect spoiled(book, findings) == ["b by abcd"]
+  expect Browser.log == "!aa<b<c<d<<b" + "!ab!a!a!a!b"
+}
+
+test "second takings are shared among the same sessions, which work at the same time" {
+  recipes = List.filled_by(40, number => number.zero_pad(2))
+  book = manual_of(recipes.map(letters => letters[..]), undoable: "0123456789")
+  start = Clock.monotonic()
+  expect images(book, retake_all(book, 4, patience, check_undos: true))
+    == recipes.map(letters => "<{letters}>").join(" ")
+  expect Browser.seats_used() == 4 and Browser.log.count("!") == 40
+
+  // One session would wait for 108 screens in the second round alone.
+  expect Clock.monotonic() - start < patience.settle * 70
+}
+
 fn spelled(buttons: [Button]) -> Text { buttons.map(button => "{button.name}").join("") }
 
 type FewSessions = Int where 1 <= it <= 4
@@ -187,6 +266,15 @@ test "agrees with following each recipe from a fresh account" (
 test "whatever calls are lost or late, no picture is wrong" {
   book = manual_of(["ab", "ac", "axb", "ba", "bb"], undoable: "abc")
   findings = simulate(() => retake_all(book, 2, patience))
+  for picture in book.pictures {
+    if findings.image_of(picture) is some(image) { expect image == "<{picture.name}>" }
+  }
+}
+
+test "whatever calls are lost or late, no checked picture shows what an undo left behind" {
+  for letters in ["ab", "ba"] { Browser.leaks.add(letters) }
+  book = manual_of(["ab", "ac", "ba", "bb"], undoable: "abc")
+  findings = simulate(() => retake_all(book, 2, patience, check_undos: true))
   for picture in book.pictures {
     if findings.image_of(picture) is some(image) { expect image == "<{picture.name}>" }
   }
