@@ -25,6 +25,7 @@ data Options {
   sessions: SessionCount = 4,  // use at most N sessions at once
   timeout: Duration = 5s,      // wait this long for an action, and again for its screen
   settle: Duration = 100ms,    // a screen has settled once it's been still for this long
+  check_undos: Bool,           // take each picture that came after an undo again, without undos
 } where 1ms <= settle and settle * 2 <= timeout, "--settle has to be from 1ms to half of --timeout"
 
 Options is cli.Cli {
@@ -34,6 +35,7 @@ Options is cli.Cli {
 table Exit     | code: u8 {
   all_taken    | 0
   broken_steps | 1
+  spoiled      | 1
   not_started  | 2
   lost_work    | 3
 }
@@ -68,7 +70,10 @@ fn lock_folder(folder: Path) -> io.Lock {
 
 fn run(options: Options) -> u8 {
   // The sessions go by the command line.
-  claim before worker.retake_all(_, sessions, _) { sessions == options.sessions }
+  claim before worker.retake_all(_, sessions, _, check_undos) {
+    sessions == options.sessions and check_undos == options.check_undos
+  }
+
   claim before session.watch_until_still(_, settle) { settle == options.settle }
   claim before session.settled_screen(_, given) { given.timeout == options.timeout }
   claim before session.send(_, _, timeout) { timeout == options.timeout }
@@ -78,7 +83,7 @@ fn run(options: Options) -> u8 {
   claim before album.update(into, picture, findings) {
     into == options.folder.path()
       and io.lock returned _
-      and any worker.retake_all(book, _, _) returned found {
+      and any worker.retake_all(book, _, _, _) returned found {
         book.pictures.has(picture) and identical(findings, found)
       }
   }
@@ -90,7 +95,9 @@ fn run(options: Options) -> u8 {
 
   patience = Patience { timeout: options.timeout, settle: options.settle }
   findings = with Simulated = Seats.new(design) {
-    with Browser = StandIn {} { worker.retake_all(book, options.sessions, patience) }
+    with Browser = StandIn {} {
+      worker.retake_all(book, options.sessions, patience, options.check_undos)
+    }
   }
 
   // Nothing is saved until every session has finished, since a step may yet break above a picture.
@@ -100,7 +107,9 @@ fn run(options: Options) -> u8 {
   }
 
   if outcomes.any(outcome => outcome is :unsaved(_)) { return Exit.lost_work.code }
-  if findings.broken.is_empty() { Exit.all_taken.code } else { Exit.broken_steps.code }
+  if not findings.broken.is_empty() { return Exit.broken_steps.code }
+  is_any_spoiled = book.pictures.any(picture => findings.spoiled_by(picture) is not none)
+  if is_any_spoiled { Exit.spoiled.code } else { Exit.all_taken.code }
 }
 
 fn main() -> u8 {
