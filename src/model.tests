@@ -38,6 +38,16 @@ pub fn Links.design(self) -> Design {
   Design { pages }
 }
 
+// Every button works, and those in `marking` leave a mark.
+pub fn Links.marking_design(self, marking: [Button]) -> Design {
+  var design = @design()
+  for edit page in design.pages {
+    for button in marking { page.controls[Int(button)].leaves_mark = true }
+  }
+
+  design
+}
+
 pub type Step = click(Button) | back
 
 pub fn Step.line(self) -> Text {
@@ -89,8 +99,16 @@ pub fn Design.follow(self, recipe: [Step]) -> Ending {
   :shows(place.name, mark)
 }
 
-pub fn Design.app_file(self) -> Text {
-  screens = Map.of(Place.all, place => (Text(place.name), @pages[Int(place)].screen(place)))
+// If the home screen hides the mark, an undo that leads there can leave one behind unnoticed.
+pub fn Design.app_file(self, home_hides_mark: Bool = false) -> Text {
+  screens = Map.of(Place.all, place => {
+    screen = @pages[Int(place)].screen(place)
+    (
+      Text(place.name),
+      if home_hides_mark and place is :home { Screen { ..screen, text: [] } } else { screen },
+    )
+  })
+
   json.encode(App { name: "Acme", start: "home", screens })
 }
 
