@@ -36,11 +36,20 @@ pub fn Findings.add_image(edit self, name: Str, take image: Text) {
   }
 
   claim @broken == old @broken and @failed_undos == old @failed_undos
+  claim identical(@suspects, old @suspects)
 
   @images[name] = image
 }
 
 pub fn Findings.add_suspect(edit self, name: Str, take suspect: Suspect) {
+  claim @suspects.get(name) is some(filed) and identical(filed, old suspect)
+  claim every other: Text {
+    other == name or identical(@suspects.get(other), (old @suspects).get(other))
+  }
+
+  // It never becomes an image that counts.
+  claim identical(self, Findings { ..old self, suspects: @suspects })
+
   @suspects[name] = suspect
 }
 
@@ -81,6 +90,16 @@ pub fn Findings.image_of(self, picture: Picture) -> Text? {
 // Once the sessions have finished, returns what had been undone before a spoiled picture was first
 // taken, or none if the picture isn't spoiled.
 pub fn Findings.spoiled_by(self, picture: Picture) -> Set<Action>? {
+  claim (result is not none)
+    == (@suspects.get(picture.name) is some(suspect)
+      and @images.get(picture.name) is some(image)
+      and suspect.image != image
+      and not @broken.any(step => picture.recipe.starts_with(step.path)))
+
+  claim if result is some(undone) {
+    @suspects.get(picture.name) is some(suspect) and identical(undone, suspect.undone)
+  }
+
   first = try @suspects.get(picture.name)
   second = try @image_of(picture)
   if first.image == second { none } else { first.undone }

@@ -15,6 +15,7 @@ import ./worker { SessionCount }
 claim never uses Browser except [Session.reset, Session.perform, Session.undo]
 claim never uses Session.undo except [worker.retake]
 claim never uses worker.Found.add_image except [worker.retake]
+claim never uses worker.Found.add_suspect except [worker.retake]
 claim never uses files except [album.update, io.read_text, io.make_folders, io.lock]
 
 // Retakes a manual's screenshots, and reports new pictures, unchanged ones and broken steps.

@@ -50,6 +50,8 @@ pub fn Session.has_undone(self) -> Bool { @trail is some(trail) and not trail.un
 
 // Returns the actions that have been undone since the last reset.
 pub fn Session.undone(self) -> Set<Action> {
+  claim result.is_empty() == not @has_undone()
+
   if @trail is some(trail) { trail.undone } else { Set() }
 }
 
@@ -92,6 +94,7 @@ pub fn Session.perform(edit self, action: Action) {
   proved require if action is :back { not @has_undone() }
   claim @id == old @id
   claim if succeeds { @has_undone() == (old self).has_undone() }
+  claim if succeeds { identical(@undone(), (old self).undone()) }
   claim before Browser.act(id, sent) { id == old @id and sent == action }
   claim Browser.act.calls.size == 1
   claim if fails { @actions() is none }
@@ -121,6 +124,12 @@ pub fn Session.undo(edit self, by: Action) {
   proved require @actions() is some(done) and not done.is_empty()
   claim @id == old @id
   claim if succeeds { @has_undone() }
+  claim if succeeds {
+    (old self).actions() is some(earlier) and every action: Action {
+      @undone().has(action) == ((old self).undone().has(action) or earlier.last() == action)
+    }
+  }
+
   claim before Browser.act(id, sent) { id == old @id and sent == by }
   claim Browser.act.calls.size == 1
   claim if fails { @actions() is none }

@@ -40,6 +40,9 @@ pub fn retake_all(
     if round is :second { undos.is_empty() } else { identical(undos, book.undos) }
   }
 
+  // A run that checks its undos gets all that `retake` claims of a first or a second round.
+  claim before retake(_, _, _, round) { (round is :only) == not check_undos }
+
   tour = Tree.merge(book.pictures).tour(book.undos)
 
   // Both rounds use the same sessions. A new one in a used seat would repeat its generations, and
@@ -56,6 +59,8 @@ pub fn retake_all(
 }
 
 fn take_round(edit team: [Session], tour: [Picture], undos: Undos, round: Round) {
+  proved require if round is :second { undos.is_empty() }
+
   if tour.is_empty() { return }
 
   seats = min(team.size, tour.size)
@@ -68,9 +73,26 @@ fn take_round(edit team: [Session], tour: [Picture], undos: Undos, round: Round)
 
 // Goes on until the picture has been taken, or is beneath a broken step.
 fn retake(edit session: Session, picture: Picture, undos: Undos, round: Round) {
+  proved require if round is :second { undos.is_empty() }
+
   // An image is filed under the name of the picture whose recipe it was taken for.
   claim before Found.add_image(name, image) {
     name == picture.name and last Session.take_picture(recipe: picture.recipe) returned image
+  }
+
+  // When undos are checked, it only counts if its session has undone nothing since its reset.
+  claim before Found.add_image(_, _) {
+    round is :only or (last Session.take_picture(taker, _) returned _ and not taker.has_undone())
+  }
+
+  // Otherwise it's set aside, with all that its session has undone. No other image is.
+  claim before Found.add_suspect(name, suspect) {
+    round is :first
+      and name == picture.name
+      and last Session.take_picture(taker, picture.recipe) returned image
+      and suspect.image == image
+      and taker.has_undone()
+      and identical(suspect.undone, taker.undone())
   }
 
   // An action is only ever undone by the undo that the manual declares for it.
@@ -91,6 +113,8 @@ fn retake(edit session: Session, picture: Picture, undos: Undos, round: Round) {
   var failures = List.filled(picture.recipe.size + 1, 0)  // by the length of the step's path
   trusted = trusted_undos(session.actions() else [], undos)
   while not Found.is_blocked(picture) {
+    invariant if round is :second { not session.has_undone() }
+
     match route.next_move(session.actions(), session.has_undone(), picture.recipe, trusted) {
       :take_picture => {
         image = session.take_picture(picture.recipe)
