@@ -5,7 +5,7 @@ import server/scenarios {
   CommandResult, check_concurrent, power_loss, read_file, run_command, start_command, wait,
   write_file,
 }
-import ./model { Design, Links, Step }
+import ./model { Design, Links, Place, Step }
 import ./samples { Button, Recipes }
 
 const recipes = """
@@ -641,6 +641,15 @@ test "with --check-undos, no picture shows what an undo left behind, whatever un
   for index, step in model.every_step { undos[step] = undone_by[index] }
   design = links.marking_design(marking)
   expect_checked_agreement_with_model(design, model.every_recipe(2), undos, sessions)
+}
+
+// Few generated apps spoil a picture, so here is one that spoils several.
+test "with --check-undos, an app whose first button leaves a mark agrees with the model"
+    with scenarios {
+  links = Links { opens: [[Place.inbox, Place.shop, Place.inbox], [none; 3], [none; 3]] }
+  undos = Map.of(Button.all, button => (Step.click(button), Step.back))
+  book = model.every_recipe(1)
+  expect_checked_agreement_with_model(links.marking_design([:a]), book, undos, 1)
 }
 
 test "whatever fails, each picture is whole, and another run finishes the job" with scenarios {

@@ -4,7 +4,7 @@ import json
 import ./app { App, Screen }
 import ./samples { Button }
 
-type Place = home | inbox | shop
+pub type Place = home | inbox | shop
 type Delay = Int where 0 <= it <= 500
 
 // Two failures are too few to break a step.
