@@ -1,5 +1,5 @@
 #!/usr/bin/env python3
-# Retakes a manual of two hundred pictures with the built program, before and after a redesign.
+# Retakes a manual of two hundred pictures with the built program, before and after redesigns.
 import json
 import os
 import pathlib
@@ -36,10 +36,10 @@ screens["Chapter 7"]["buttons"][5]["crashes"] = 2
 pathlib.Path("manual").write_text("\n".join(lines))
 
 
-def retake(app_name):
+def retake(app_name, *options):
     app = {"name": app_name, "start": "home", "sign_up_ms": 100, "screens": screens}
     pathlib.Path("app").write_text(json.dumps(app))
-    command = [os.environ["PROGRAM"], "manual", "app", "shots", "--sessions", "8"]
+    command = [os.environ["PROGRAM"], "manual", "app", "shots", "--sessions", "8", *options]
     run = subprocess.run(command, capture_output=True, text=True)
     return run.returncode, run.stdout.splitlines()[200:]
 
@@ -65,3 +65,24 @@ assert result == (1, [
     "180 new, 0 unchanged, 20 kept, 1 broken step",
 ]), result
 check_pictures(lambda picture: "Acme" if picture.startswith("c4-") else "Apex")
+
+# Now a star has an undo, which restores its own page but leaves a note on the next one.
+screens["home"]["buttons"][4]["label"] = "Chapter 4"
+for chapter in range(10):
+    for page in range(10):
+        screen = screens[f"Page {chapter}.{page}"]
+        screen["buttons"][0]["sets"][f"note {chapter}.{page + 1}"] = "left behind"
+        screen["buttons"].append({"label": "Unstar", "sets": {"star": ""}})
+        screen["text"].append(f"Note: {{note {chapter}.{page}}}.")
+for texts in expected.values():
+    texts.add("Note: .")
+pathlib.Path("manual").write_text("\n".join([*lines, "undo click Star -> click Unstar"]))
+
+code, (*spoiled, summary) = retake("Apex", "--check-undos")
+assert (code, summary) == (1, f"200 new, 0 unchanged, 0 broken steps, {len(spoiled)} spoiled")
+check_pictures(lambda picture: "Apex")
+
+# Which pictures are spoiled depends on how the work was divided, but a first page never is.
+names = [line.split()[1].rstrip(":") for line in spoiled]
+assert names == [name for name in expected if name in names and "-p0" not in name], names
+assert all(line.startswith("spoiled ") and line.endswith("click Star") for line in spoiled), spoiled
