@@ -38,9 +38,39 @@ be read or written is `unsaved`. A `bad undo` line names an undo that failed, wh
 | `-j`, `--sessions N` | 4 | The most sessions at once |
 | `--timeout TIME` | 5s | How long to wait for an action, and then again for its screen |
 | `--settle TIME` | 100ms | How long a screen has to stay still, from 1ms to half the timeout |
+| `--check-undos` | off | Take each picture that came after an undo again, without undos |
 
-It exits with 0 if every picture was taken, 1 if a step is broken, 2 if it couldn't start, and 3 if
-a picture or the report couldn't be written.
+It exits with 0 if every picture was taken, 1 if a step is broken or a picture is spoiled, 2 if it
+couldn't start, and 3 if a picture or the report couldn't be written.
+
+## Checking your undos
+
+An ordinary run trusts an undo that brings back the earlier screen. If a redesign makes
+`click Inbox` mark the mail as read, `undo click Inbox -> back` still does that, but a later picture
+shows "Unread 0" in place of "Unread 3", with no warning.
+
+So use `--check-undos` after a redesign, and for any run that you publish from. The pictures are
+first taken as usual. Then each one whose session had undone something since its reset is taken
+again, by a session that hasn't. The second image is the one that's compared with the file and
+saved. This can take as long as an ordinary run and a run without undos together.
+
+A picture is *spoiled* if its two images differ and it isn't beneath a broken step:
+
+```text
+new        inbox
+new        status
+spoiled    status: after undoing click Inbox
+2 new, 0 unchanged, 0 broken steps, 1 spoiled
+```
+
+The saved picture is the right one. The line lists all that the first session had undone since its
+reset, so look among those for the undo to mend or remove.
+
+A run with nothing spoiled vouches for its own pictures, but not for your undos: another run may use
+them in another order.
+
+Each picture's list of undone actions is held until the end, so a check of a very large manual needs
+much memory: about 400 MB if one session takes 2,000 pictures, each with its own undo.
 
 ## The manual
 
@@ -58,8 +88,7 @@ picture profile
 The actions are `click LABEL`, `fill FIELD = TEXT` and `back`. A picture's name is made of a to z,
 0 to 9, `-` and `_`, and it's saved as NAME.svg. Declare an undo only if it takes back all that the
 action did: `retake` checks that the earlier screen returns, but can't see the other screens.
-If an undo leaves something behind there, later pictures show it, with no warning. So look over the
-undos after a redesign, or run without them, which is slower but doesn't have this risk.
+If an undo leaves something behind there, later pictures show it, unless you use `--check-undos`.
 
 An undo may also change the browser's history, as a click of Cancel does. So a session starts over
 rather than do a recipe's `back` after an undo. An undo by `back` is still tried there, and is
@@ -85,15 +114,18 @@ The proofs take the browser at its word, and are about the manual as it was read
 | Only the manual's undo can take an action back, and only if the earlier screen returns. | That a bad undo isn't used for later pictures |
 | After a timeout or any other trouble, a session does nothing until it has been reset. | That a wait is given up at `--timeout` |
 | A recipe's `back` is only done by a session that has undone nothing since its reset. | That nothing but an undo leaves a different history |
-| The next move that's chosen is to start over only if the session is lost, an action in its way has no undo or one that has failed, or the recipe's `back` would come after an undo. | The tour's order, which keeps such moves rare |
+| With `--check-undos`, an image only counts if its session has undone nothing since its reset. One that came after an undo is set aside, with all that had been undone, and no other is. | That just those pictures are taken again, and that the browser takes a second round's resets as new ones |
+| A picture is found to be spoiled exactly when the image that was set aside differs from the one that counts, and no broken step is above it. | Printing its line, the count and the exit code |
+| The next move that's chosen is to start over only if the session is lost, an action in its way has no undo or one that has failed, or the recipe's `back` would come after an undo. In a second taking no action has an undo, and a session that has used one counts as lost. | The tour's order, which keeps such moves rare |
 | A picture is of a screen that five looks in a row found loaded and the same. The four pauses between them add up to at least `--settle`. | That a pause really sleeps for its time |
-| No place in the tour is handed to two sessions. | That the tour has each picture once, and that up to `--sessions` sessions work at once |
+| In a round of takings, no place in the tour is handed to two sessions. | That the tour has each picture once, and that up to `--sessions` sessions work at once |
 | No broken step or bad undo is listed twice. | Deciding that a step is broken, and sorting and printing the report |
 | Nothing is saved until the sessions have finished. A picture beneath a step that they list as broken is never written, and no file is removed. | That a second run waits for the first |
 | No two pictures have the same name, and each is saved only with the image that's filed under its name. | That different names are different files. They aren't if you link one to another |
 | A picture is `unchanged` only if its file holds that image, and `new` only if the file was missing or different and has been saved. A new one has been synced, and so has the folder of an unchanged one. It's `kept` or `missing` only beneath a broken step, by whether its file exists. | That a save leaves a whole picture after a crash, a power cut or a disk failure |
 
-Checked on every run: each picture was taken, or is beneath a broken step. If not, the run panics.
+Checked on every run: each picture has an image that counts, or is beneath a broken step. If not,
+the run panics.
 
 Also only tested: reading the two files, the drawing, the exit codes, and that a run ends and takes
 the pictures that it can. The worker alone, and the whole command, are compared with plain models
@@ -102,5 +134,6 @@ lose and delay calls, race sessions and runs, and fail the disk and the power. A
 hundred pictures through the built program.
 
 Neither proved nor tested, since `retake` can't see them: a screen that changes and changes back
-between two looks, one that moves again after a rest longer than `--settle`, and an undo that
-leaves something behind on another screen, or lands on one that only looks like the earlier one.
+between two looks, one that moves again after a rest longer than `--settle`, and, without
+`--check-undos`, an undo that leaves something behind on another screen, or lands on one that only
+looks like the earlier one.
