@@ -16,8 +16,20 @@ None.
    since a fresh account, whatever undos my manual declares.
 9. With `--check-undos`, a picture is called spoiled exactly when its two images differ and no
    broken step is above it.
+10. A manual with routines means exactly what it would if written out: the same recipes and undos,
+    and so the same pictures.
+11. Each `fix` line points at where a failed action was typed, and no such line of a routine is
+    missed or listed twice.
 
 ## Other rules
+- A routine may be empty. Like a picture, it ends at the next line that isn't indented.
+- Only a routine may have an indented `undo`. It may repeat any other undo exactly, but two
+  unindented `undo` lines for one action are refused even if they agree.
+- A routine that no picture uses declares no undo, and counts toward neither limit.
+- The limit of 1,000 bytes is on each value of a `do` once it's filled in, even in a picture's own
+  line. It isn't on a label, a field or a text.
+- A manual with too many lines is refused at the picture's `do` that passes the limit, one with too
+  long a value at the `do` that gives it, and one with two different undos at a routine's `undo`.
 - A declared undo is trusted if it brings back the very screen that was there before.
 - With `--check-undos`, each picture whose session had undone something since its reset is taken a
   second time, even if it matches its file, and the second image counts. No other is taken twice.
@@ -40,8 +52,11 @@ None.
 - A folder with symbolic links isn't refused. A link is never written through, and is `unsaved` if
   its picture differs. It's called `kept` or `unchanged` even if the same run replaces its target.
 - A second run on the same folder waits for the first.
-- Pictures are reported in the manual's order, and then broken steps and bad undos, each sorted.
-  Any spoiled pictures follow, in the manual's order, and the summary then ends with their count.
+- Pictures are reported in the manual's order, and then broken steps, sorted, `fix` lines, by line
+  number, and bad undos, sorted. Any spoiled pictures follow, in the manual's order, and the summary
+  then ends with their count.
+- A bad undo gets no `fix` line, and nor does a fresh account that can't be had.
+- A picture that's beneath two broken steps counts for the line of each, or once if they share it.
 - A `spoiled` line lists the actions that the picture's first session had undone since its last
   reset, each once, sorted as text. A picture that's `unsaved` can be spoiled too.
 - A spoiled picture makes the exit code 1, as a broken step does, unless lost work makes it 3.
