@@ -2,9 +2,13 @@
 //
 //     undo click Settings -> back
 //
-//     picture profile
+//     routine settings
 //       click Settings
+//
+//     picture profile
+//       do settings
 //       fill Name = Ada
+import ./routines { Routines }
 
 pub type Action = click(label: Text) | fill(field: Text, value: Text) | back
 
@@ -30,50 +34,96 @@ pub type Undos = Map<Action, Action>
 
 pub data Manual { pictures: List<Picture> = [], undos: Undos = Map() }
 
-pub table Problem | message: Str {
-  unknown_line    | "expected 'picture NAME', 'undo ACTION -> ACTION' or an indented action"
-  unknown_action  | "expected 'click LABEL', 'fill FIELD = TEXT' or 'back'"
-  stray_action    | "an indented action has to follow a 'picture' line"
-  bad_name        | "a picture's name is made of a to z, 0 to 9, - and _"
-  repeated_name   | "another picture has this name"
-  bad_undo        | "expected 'undo ACTION -> ACTION', with one arrow"
-  repeated_undo   | "this action has an undo already"
+pub table Problem  | message: Str {
+  unknown_line     | "expected 'picture NAME', 'undo ACTION -> ACTION' or an indented action"
+  unknown_action   | "expected 'click LABEL', 'fill FIELD = TEXT' or 'back'"
+  stray_action     | "an indented action has to follow a 'picture' line"
+  bad_name         | "a picture's name is made of a to z, 0 to 9, - and _"
+  repeated_name    | "another picture has this name"
+  bad_undo         | "expected 'undo ACTION -> ACTION', with one arrow"
+  repeated_undo    | "this action has an undo already"
+  bad_routine_name | "a routine's name is made of a to z, 0 to 9, - and _"
+  repeated_routine | "another routine has this name"
+  unknown_routine  | "no routine has this name"
+  circular_routine | "this makes a routine use itself"
 }
 
 pub data Mistake { line_number: Int, problem: Problem }
 
-type Line = picture(name: Text) | step(Action) | undo(action: Action, by: Action)
+// What follows a `do`.
+pub data Call { name: Text }
+
+// An indented line.
+pub type Step = act(Action) | call(Call)
+pub data NumberedStep { number: Int, step: Step }
+
+// A routine as it was typed.
+pub data Draft { lines: List<NumberedStep> = [] }
+
+// A picture's `do`, and the actions that follow it, up to any next one.
+data Use { picture: Size, line_number: Int, call: Call, followed_by: List<Action> = [] }
+
+type Line =
+  | picture(name: Text)
+  | routine(name: Text)
+  | step(Step)
+  | undo(action: Action, by: Action)
+
+// What the next indented action is added to: nothing, or the latest picture, use or routine.
+type Block = nothing | picture | use | routine
 
 pub fn parse(text: Str) -> Manual {
   // Images and files go by name, so no two pictures may share one.
   claim if succeeds { has_distinct_names(result.pictures) }
 
-  var manual = Manual {}, names = Set<Text>(), is_in_recipe = false
+  var manual = Manual {}, names = Set<Text>(), block = Block.nothing
+  var drafts = Map<Text, Draft>(), uses = List<Use>()
   for index, line in text.trim_prefix("\u{feff}").lines() {
     if line.is_blank() or line.trim_start().starts_with("#") { continue }
+    line_number = index + 1
     {
       match parse_line(line) {
         :picture(name) => {
           if not names.add(name) { fail Problem.repeated_name }
           manual.pictures.push(Picture { name, recipe: [] })
-          is_in_recipe = true
+          block = :picture
         }
-        :step(action) => {
-          if not is_in_recipe { fail Problem.stray_action }
-          manual.pictures[manual.pictures.size - 1].recipe.push(action)
+        :routine(name) => {
+          if drafts.has(name) { fail Problem.repeated_routine }
+          drafts[name] = Draft {}
+          block = :routine
+        }
+        :step(_) if block is :nothing => fail Problem.stray_action
+        :step(step) if block is :routine =>
+          drafts.value_at(drafts.size - 1).lines.push(NumberedStep { number: line_number, step })
+        :step(:act(action)) if block is :use => uses[uses.size - 1].followed_by.push(action)
+        :step(:act(action)) => manual.pictures[manual.pictures.size - 1].recipe.push(action)
+        :step(:call(call)) => {
+          uses.push(Use { picture: manual.pictures.size - 1, line_number, call })
+          block = :use
         }
         :undo(action, by) => {
           if manual.undos.has(action) { fail Problem.repeated_undo }
           manual.undos[action] = by
-          is_in_recipe = false
+          block = :nothing
         }
       }
     } catch problem {
-      fail Mistake { line_number: index + 1, problem }
+      fail Mistake { line_number, problem }
     }
   }
 
+  // A routine may come after its uses, so those are only written out now.
+  manual.write_out(uses, Routines.new(drafts))
   manual
+}
+
+fn Manual.write_out(edit self, uses: [Use], routines: Routines) {
+  for use in uses {
+    edit picture = @pictures[use.picture]
+    picture.recipe.append(routines.write_out(use.call, use.line_number))
+    picture.recipe.extend(use.followed_by)
+  }
 }
 
 spec fn has_distinct_names(pictures: [Picture]) -> Bool {
@@ -83,16 +133,24 @@ spec fn has_distinct_names(pictures: [Picture]) -> Bool {
 }
 
 fn parse_line(line: Str) -> Line {
-  if line.starts_with(" ") or line.starts_with("\t") { return :step(parse_action(line)) }
+  if line.starts_with(" ") or line.starts_with("\t") { return :step(parse_step(line)) }
 
   match first_word(line) {
     ("picture", name) => if is_name(name) { :picture(name) } else { fail Problem.bad_name }
+    ("routine", name) => if is_name(name) { :routine(name) } else { fail Problem.bad_routine_name }
     ("undo", pair) => {
       (action, some(by)) = pair.cut_text("->") else fail Problem.bad_undo
       if by.contains("->") { fail Problem.bad_undo }
       :undo(parse_action(action), parse_action(by))
     }
     else => fail Problem.unknown_line
+  }
+}
+
+fn parse_step(line: Str) -> Step {
+  match first_word(line) {
+    ("do", name) => :call(Call { name })
+    else => :act(parse_action(line))
   }
 }
 
