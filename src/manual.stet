@@ -2,11 +2,12 @@
 //
 //     undo click Settings -> back
 //
-//     routine settings
+//     routine settings: page
 //       click Settings
+//       click {page}
 //
 //     picture profile
-//       do settings
+//       do settings: Profile
 //       fill Name = Ada
 import ./routines { Routines }
 
@@ -34,38 +35,42 @@ pub type Undos = Map<Action, Action>
 
 pub data Manual { pictures: List<Picture> = [], undos: Undos = Map() }
 
-pub table Problem  | message: Str {
-  unknown_line     | "expected 'picture NAME', 'undo ACTION -> ACTION' or an indented action"
-  unknown_action   | "expected 'click LABEL', 'fill FIELD = TEXT' or 'back'"
-  stray_action     | "an indented action has to follow a 'picture' line"
-  bad_name         | "a picture's name is made of a to z, 0 to 9, - and _"
-  repeated_name    | "another picture has this name"
-  bad_undo         | "expected 'undo ACTION -> ACTION', with one arrow"
-  repeated_undo    | "this action has an undo already"
-  bad_routine_name | "a routine's name is made of a to z, 0 to 9, - and _"
-  repeated_routine | "another routine has this name"
-  unknown_routine  | "no routine has this name"
-  circular_routine | "this makes a routine use itself"
+pub table Problem    | message: Str {
+  unknown_line       | "expected 'picture NAME', 'undo ACTION -> ACTION' or an indented action"
+  unknown_action     | "expected 'click LABEL', 'fill FIELD = TEXT' or 'back'"
+  stray_action       | "an indented action has to follow a 'picture' line"
+  bad_name           | "a picture's name is made of a to z, 0 to 9, - and _"
+  repeated_name      | "another picture has this name"
+  bad_undo           | "expected 'undo ACTION -> ACTION', with one arrow"
+  repeated_undo      | "this action has an undo already"
+  bad_routine        | "expected 'routine NAME: PARAMETER | PARAMETER', with names of a to z, 0 to 9, - and _"
+  repeated_routine   | "another routine has this name"
+  unknown_routine    | "no routine has this name"
+  circular_routine   | "this makes a routine use itself"
+  repeated_parameter | "two of this routine's parameters have one name"
+  unknown_parameter  | "a name in braces has to be one of this routine's parameters"
+  empty_value        | "a value can't be empty"
+  wrong_value_count  | "expected one value for each of the routine's parameters"
 }
 
 pub data Mistake { line_number: Int, problem: Problem }
 
 // What follows a `do`.
-pub data Call { name: Text }
+pub data Call { name: Text, values: List<Text> }
 
 // An indented line.
 pub type Step = act(Action) | call(Call)
 pub data NumberedStep { number: Int, step: Step }
 
-// A routine as it was typed.
-pub data Draft { lines: List<NumberedStep> = [] }
+// A routine as it was typed, with the position of each parameter.
+pub data Draft { parameters: Map<Text, Size>, lines: List<NumberedStep> = [] }
 
 // A picture's `do`, and the actions that follow it, up to any next one.
 data Use { picture: Size, line_number: Int, call: Call, followed_by: List<Action> = [] }
 
 type Line =
   | picture(name: Text)
-  | routine(name: Text)
+  | routine(name: Text, Draft)
   | step(Step)
   | undo(action: Action, by: Action)
 
@@ -88,9 +93,9 @@ pub fn parse(text: Str) -> Manual {
           manual.pictures.push(Picture { name, recipe: [] })
           block = :picture
         }
-        :routine(name) => {
+        :routine(name, draft) => {
           if drafts.has(name) { fail Problem.repeated_routine }
-          drafts[name] = Draft {}
+          drafts[name] = draft
           block = :routine
         }
         :step(_) if block is :nothing => fail Problem.stray_action
@@ -137,7 +142,7 @@ fn parse_line(line: Str) -> Line {
 
   match first_word(line) {
     ("picture", name) => if is_name(name) { :picture(name) } else { fail Problem.bad_name }
-    ("routine", name) => if is_name(name) { :routine(name) } else { fail Problem.bad_routine_name }
+    ("routine", heading) => parse_routine(heading)
     ("undo", pair) => {
       (action, some(by)) = pair.cut_text("->") else fail Problem.bad_undo
       if by.contains("->") { fail Problem.bad_undo }
@@ -147,11 +152,31 @@ fn parse_line(line: Str) -> Line {
   }
 }
 
+fn parse_routine(heading: Str) -> Line {
+  (name, names) = name_and_list(heading)
+  if not is_name(name) { fail Problem.bad_routine }
+
+  var parameters = Map<Text, Size>()
+  for position, parameter in names {
+    if not is_name(parameter) { fail Problem.bad_routine }
+    if parameters.has(parameter) { fail Problem.repeated_parameter }
+    parameters[parameter] = position
+  }
+
+  :routine(name, Draft { parameters })
+}
+
 fn parse_step(line: Str) -> Step {
   match first_word(line) {
-    ("do", name) => :call(Call { name })
+    ("do", call) => :call(parse_call(call))
     else => :act(parse_action(line))
   }
+}
+
+fn parse_call(text: Str) -> Call {
+  (name, values) = name_and_list(text)
+  if values.any(value => value.is_empty()) { fail Problem.empty_value }
+  Call { name, values }
 }
 
 fn parse_action(text: Str) -> Action {
@@ -170,7 +195,13 @@ fn first_word(text: Str) -> (Str, Str) {
   (word, (rest else "").trim())
 }
 
+// Reads `NAME` or `NAME: ITEM | ITEM`, and trims each part.
+fn name_and_list(text: Str) -> (Str, List<Text>) {
+  (name, some(items)) = text.cut(':') else return (text, [])
+  (name.trim(), items.split('|').map(item => Text(item.trim())))
+}
+
 // A name becomes a file's, so it has no capitals: on some disks, Home and home are the same file.
-fn is_name(name: Str) -> Bool {
+pub fn is_name(name: Str) -> Bool {
   not name.is_empty() and name.bytes.all(byte => byte is 'a'..='z' | '0'..='9' | '-' | '_')
 }

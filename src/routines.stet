@@ -1,11 +1,17 @@
 // A manual's routines, and what a picture's use of one comes to when it's written out.
 import graph
-import ./manual { Action, Call, Draft, Mistake, Problem }
+import ./manual { Action, Call, Draft, Mistake, NumberedStep, Problem }
+import ./template { Template }
 
-// A `do` names its routine by position.
-type Step = act(Action) | call(routine: Size)
+type Pattern = click(label: Template) | fill(field: Template, text: Template) | back
 
-type Routine { steps: List<Step> }
+// A routine's line. A `do` names its routine by position.
+type Line = act(Pattern) | call(routine: Size, values: List<Template>)
+
+type Routine { parameter_count: Size, lines: List<Line> }
+
+// A routine's line with its values filled in.
+type Filled = act(Action) | call(routine: Size, values: List<Text>)
 
 // Each routine comes after those that it uses.
 pub type Routines { in_order: List<Routine> = [], positions: Map<Text, Size> = Map() }
@@ -13,13 +19,10 @@ pub type Routines { in_order: List<Routine> = [], positions: Map<Text, Size> = M
 pub fn Routines.new(drafts: Map<Text, Draft>) -> Routines {
   var routines = Routines {}
   for name in dependency_order(drafts) {
-    steps = drafts[name].lines.map(line => match line.step {
-      :act(action) => Step.act(action)
-      :call(call) => :call(routines.find(call, line.number))
-    })
-
+    draft = drafts[name]
+    lines = draft.lines.map(line => routines.read(line, draft.parameters))
     routines.positions[name] = routines.in_order.size
-    routines.in_order.push(Routine { steps })
+    routines.in_order.push(Routine { parameter_count: draft.parameters.size, lines })
   }
 
   routines
@@ -45,18 +48,60 @@ fn dependency_order(drafts: Map<Text, Draft>) -> List<Text> {
   }
 }
 
+fn Routines.read(self, line: NumberedStep, parameters: Map<Text, Size>) -> Line {
+  match line.step {
+    :act(action) => :act(Pattern.parse(action, parameters))
+    :call(call) =>
+      :call(@find(call, line.number), call.values.map(value => Template.parse(value, parameters)))
+  } catch Problem(problem) {
+    fail Mistake { line_number: line.number, problem }
+  }
+}
+
 fn Routines.find(self, call: Call, line_number: Int) -> Size {
-  @positions.get(call.name) else fail Mistake { line_number, problem: :unknown_routine }
+  position = @positions.get(call.name) else fail Mistake { line_number, problem: :unknown_routine }
+  if call.values.size != @in_order[position].parameter_count {
+    fail Mistake { line_number, problem: :wrong_value_count }
+  }
+
+  position
+}
+
+// An action is taken apart before any value goes into it, so a value's `=` or `->` means nothing.
+fn Pattern.parse(action: Action, parameters: Map<Text, Size>) -> Pattern {
+  match action {
+    :click(label) => :click(Template.parse(label, parameters))
+    :fill(field, text) => :fill(Template.parse(field, parameters), Template.parse(text, parameters))
+    :back => :back
+  }
+}
+
+fn Pattern.fill_in(self, values: [Text]) -> Action {
+  match self {
+    :click(label) => :click(label.fill_in(values))
+    :fill(field, text) => :fill(field.fill_in(values), text.fill_in(values))
+    :back => :back
+  }
+}
+
+fn Line.fill_in(self, values: [Text]) -> Filled {
+  match self {
+    :act(pattern) => :act(pattern.fill_in(values))
+    :call(routine, templates) => :call(routine, templates.map(value => value.fill_in(values)))
+  }
 }
 
 // Returns the actions that a picture's `do` stands for.
 pub fn Routines.write_out(self, call: Call, line_number: Int) -> List<Action> {
   // Routines may nest deeper than the stack would allow, so this doesn't recurse.
-  var written = List<Action>(), pending: List<Step> = [:call(@find(call, line_number))]
-  while pending.pop() is some(step) {
-    match take step {
+  var written = List<Action>()
+  var pending: List<Filled> = [:call(@find(call, line_number), call.values)]
+  while pending.pop() is some(next) {
+    match take next {
       :act(action) => written.push(action)
-      :call(routine) => pending.append(@in_order[routine].steps.reversed())
+      :call(routine, values) => for line in reverse @in_order[routine].lines {
+        pending.push(line.fill_in(values))
+      }
     }
   }
 

@@ -37,19 +37,61 @@ test "a `do` stands for its routine's lines, wherever in the manual those are" {
     ]
 }
 
+test "values are trimmed, and passed on by the parameters' names" {
+  expect recipes_of(`
+    routine write : field|text
+      fill {field} = {text}
+    routine swap: text | field
+      click Tab {text}
+      do write: {text} | <{field}>: {field}
+    picture a
+      do swap :  Full name |Ada:1
+    `)
+    == ["click Tab Full name > fill Full name = <Ada:1>: Ada:1"]
+}
+
+test "a value is only ever text, and so are a picture's own braces" {
+  book = manual.parse(`
+    routine write: field | text
+      fill {field} = {text}
+    routine pass: field | text
+      do write: {field} | {text}
+    picture a
+      do pass: a = {text} | # {field} -> b
+      click {field} | c
+    `)
+  expect book.pictures[0].recipe == [:fill(`a = {text}`, `# {field} -> b`), :click(`{field} | c`)]
+}
+
 test mistake_in {
-  "routine"                                 => (1, :bad_routine_name)
-  "routine Save"                            => (1, :bad_routine_name)
-  "routine a\nroutine a"                    => (2, :repeated_routine)
-  "routine a\n  clack A"                    => (2, :unknown_action)
-  "routine a\nundo click A -> back\n  back" => (3, :stray_action)
-  "routine a\ndo a"                         => (2, :unknown_line)
-  "  do a\nroutine a"                       => (1, :stray_action)
-  "routine a\nundo click A -> do a"         => (2, :unknown_action)
-  "picture a\n  do"                         => (2, :unknown_routine)
-  "picture a\n  do a"                       => (2, :unknown_routine)
-  "routine a\n  back\n  do b"               => (3, :unknown_routine)
+  "routine"                                   => (1, :bad_routine)
+  "routine Save"                              => (1, :bad_routine)
+  "routine a\nroutine a"                      => (2, :repeated_routine)
+  "routine a\n  clack A"                      => (2, :unknown_action)
+  "routine a\nundo click A -> back\n  back"   => (3, :stray_action)
+  "routine a\ndo a"                           => (2, :unknown_line)
+  "  do a\nroutine a"                         => (1, :stray_action)
+  "routine a\nundo click A -> do a"           => (2, :unknown_action)
+  "picture a\n  do"                           => (2, :unknown_routine)
+  "picture a\n  do a"                         => (2, :unknown_routine)
+  "routine a\n  back\n  do b"                 => (3, :unknown_routine)
   "picture home\nroutine again\n  click More\n  do again" => (4, :circular_routine)
+  "routine a:"                                => (1, :bad_routine)
+  "routine a: x |"                            => (1, :bad_routine)
+  "routine a: X"                              => (1, :bad_routine)
+  "routine a: x y"                            => (1, :bad_routine)
+  "routine a: x | y | x"                      => (1, :repeated_parameter)
+  "routine a: a"                              => none
+  "routine a\npicture p\n  do a:"             => (3, :empty_value)
+  "routine a: x | y\nroutine b\n  do a: 1 | " => (3, :empty_value)
+  "routine a\npicture p\n  do a: 1"           => (3, :wrong_value_count)
+  "routine a: x\npicture p\n  do a"           => (3, :wrong_value_count)
+  "routine a: x\nroutine b\n  do a: 1 | 2"    => (3, :wrong_value_count)
+  "routine a: x\n  click \{y}"                => (2, :unknown_parameter)
+  "routine a: x\n  fill \{y} = 1"             => (2, :unknown_parameter)
+  "routine a: x\n  fill A = \{y}"             => (2, :unknown_parameter)
+  "routine a: x\nroutine b\n  do a: \{x}"     => (3, :unknown_parameter)
+  "routine a\nroutine b: x\n  do \{x}"        => (3, :unknown_routine)
 }
 
 test "a circle of routines is refused at one of its own lines" {
