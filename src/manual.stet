@@ -5,6 +5,7 @@
 //     routine settings: page
 //       click Settings
 //       click {page}
+//       undo click {page} -> back
 //
 //     picture profile
 //       do settings: Profile
@@ -51,6 +52,7 @@ pub table Problem    | message: Str {
   unknown_parameter  | "a name in braces has to be one of this routine's parameters"
   empty_value        | "a value can't be empty"
   wrong_value_count  | "expected one value for each of the routine's parameters"
+  different_undo     | "this action has a different undo already"
 }
 
 pub data Mistake { line_number: Int, problem: Problem }
@@ -58,8 +60,8 @@ pub data Mistake { line_number: Int, problem: Problem }
 // What follows a `do`.
 pub data Call { name: Text, values: List<Text> }
 
-// An indented line.
-pub type Step = act(Action) | call(Call)
+// An indented line. Only a routine's can be an undo.
+pub type Step = act(Action) | call(Call) | undo(action: Action, by: Action)
 pub data NumberedStep { number: Int, step: Step }
 
 // A routine as it was typed, with the position of each parameter.
@@ -87,7 +89,7 @@ pub fn parse(text: Str) -> Manual {
     if line.is_blank() or line.trim_start().starts_with("#") { continue }
     line_number = index + 1
     {
-      match parse_line(line) {
+      match parse_line(line, block is :routine) {
         :picture(name) => {
           if not names.add(name) { fail Problem.repeated_name }
           manual.pictures.push(Picture { name, recipe: [] })
@@ -107,6 +109,7 @@ pub fn parse(text: Str) -> Manual {
           uses.push(Use { picture: manual.pictures.size - 1, line_number, call })
           block = :use
         }
+        :step(:undo(_, _)) => panic("only a routine's line is read as an indented undo")
         :undo(action, by) => {
           if manual.undos.has(action) { fail Problem.repeated_undo }
           manual.undos[action] = by
@@ -126,7 +129,15 @@ pub fn parse(text: Str) -> Manual {
 fn Manual.write_out(edit self, uses: [Use], routines: Routines) {
   for use in uses {
     edit picture = @pictures[use.picture]
-    picture.recipe.append(routines.write_out(use.call, use.line_number))
+    for line in take routines.write_out(use.call, use.line_number) {
+      match take line {
+        :act(action) => picture.recipe.push(action)
+        :undo(action, by, line_number) => if @undos.get_or_insert(action, by) != by {
+          fail Mistake { line_number, problem: :different_undo }
+        }
+      }
+    }
+
     picture.recipe.extend(use.followed_by)
   }
 }
@@ -137,16 +148,17 @@ spec fn has_distinct_names(pictures: [Picture]) -> Bool {
   }
 }
 
-fn parse_line(line: Str) -> Line {
-  if line.starts_with(" ") or line.starts_with("\t") { return :step(parse_step(line)) }
+fn parse_line(line: Str, is_in_routine: Bool) -> Line {
+  if line.starts_with(" ") or line.starts_with("\t") {
+    return :step(parse_step(line, is_in_routine))
+  }
 
   match first_word(line) {
     ("picture", name) => if is_name(name) { :picture(name) } else { fail Problem.bad_name }
     ("routine", heading) => parse_routine(heading)
     ("undo", pair) => {
-      (action, some(by)) = pair.cut_text("->") else fail Problem.bad_undo
-      if by.contains("->") { fail Problem.bad_undo }
-      :undo(parse_action(action), parse_action(by))
+      (action, by) = parse_undo(pair)
+      :undo(action, by)
     }
     else => fail Problem.unknown_line
   }
@@ -166,11 +178,21 @@ fn parse_routine(heading: Str) -> Line {
   :routine(name, Draft { parameters })
 }
 
-fn parse_step(line: Str) -> Step {
+fn parse_step(line: Str, is_in_routine: Bool) -> Step {
   match first_word(line) {
     ("do", call) => :call(parse_call(call))
+    ("undo", pair) if is_in_routine => {
+      (action, by) = parse_undo(pair)
+      :undo(action, by)
+    }
     else => :act(parse_action(line))
   }
+}
+
+fn parse_undo(pair: Str) -> (Action, Action) {
+  (action, some(by)) = pair.cut_text("->") else fail Problem.bad_undo
+  if by.contains("->") { fail Problem.bad_undo }
+  (parse_action(action), parse_action(by))
 }
 
 fn parse_call(text: Str) -> Call {

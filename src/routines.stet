@@ -5,13 +5,20 @@ import ./template { Template }
 
 type Pattern = click(label: Template) | fill(field: Template, text: Template) | back
 
-// A routine's line. A `do` names its routine by position.
-type Line = act(Pattern) | call(routine: Size, values: List<Template>)
+// A `do` names its routine by position.
+type Step =
+  | act(Pattern)
+  | undo(action: Pattern, by: Pattern)
+  | call(routine: Size, values: List<Template>)
+
+type Line { number: Int, step: Step }
 
 type Routine { parameter_count: Size, lines: List<Line> }
 
+pub type Written = act(Action) | undo(action: Action, by: Action, line_number: Int)
+
 // A routine's line with its values filled in.
-type Filled = act(Action) | call(routine: Size, values: List<Text>)
+type Filled = written(Written) | call(routine: Size, values: List<Text>)
 
 // Each routine comes after those that it uses.
 pub type Routines { in_order: List<Routine> = [], positions: Map<Text, Size> = Map() }
@@ -49,13 +56,16 @@ fn dependency_order(drafts: Map<Text, Draft>) -> List<Text> {
 }
 
 fn Routines.read(self, line: NumberedStep, parameters: Map<Text, Size>) -> Line {
-  match line.step {
+  step: Step = match line.step {
     :act(action) => :act(Pattern.parse(action, parameters))
+    :undo(action, by) => :undo(Pattern.parse(action, parameters), Pattern.parse(by, parameters))
     :call(call) =>
       :call(@find(call, line.number), call.values.map(value => Template.parse(value, parameters)))
   } catch Problem(problem) {
     fail Mistake { line_number: line.number, problem }
   }
+
+  Line { number: line.number, step }
 }
 
 fn Routines.find(self, call: Call, line_number: Int) -> Size {
@@ -85,20 +95,21 @@ fn Pattern.fill_in(self, values: [Text]) -> Action {
 }
 
 fn Line.fill_in(self, values: [Text]) -> Filled {
-  match self {
-    :act(pattern) => :act(pattern.fill_in(values))
+  match @step {
+    :act(pattern) => :written(:act(pattern.fill_in(values)))
+    :undo(action, by) => :written(:undo(action.fill_in(values), by.fill_in(values), @number))
     :call(routine, templates) => :call(routine, templates.map(value => value.fill_in(values)))
   }
 }
 
-// Returns the actions that a picture's `do` stands for.
-pub fn Routines.write_out(self, call: Call, line_number: Int) -> List<Action> {
+// Returns the actions and undos that a picture's `do` stands for.
+pub fn Routines.write_out(self, call: Call, line_number: Int) -> List<Written> {
   // Routines may nest deeper than the stack would allow, so this doesn't recurse.
-  var written = List<Action>()
+  var written = List<Written>()
   var pending: List<Filled> = [:call(@find(call, line_number), call.values)]
   while pending.pop() is some(next) {
     match take next {
-      :act(action) => written.push(action)
+      :written(line) => written.push(line)
       :call(routine, values) => for line in reverse @in_order[routine].lines {
         pending.push(line.fill_in(values))
       }
