@@ -53,6 +53,8 @@ pub table Problem    | message: Str {
   empty_value        | "a value can't be empty"
   wrong_value_count  | "expected one value for each of the routine's parameters"
   different_undo     | "this action has a different undo already"
+  too_many_lines     | "writing out the pictures would take more than 100,000 lines of routines"
+  long_value         | "a value would be longer than 1,000 bytes"
 }
 
 pub data Mistake { line_number: Int, problem: Problem }
@@ -68,7 +70,7 @@ pub data NumberedStep { number: Int, step: Step }
 pub data Draft { parameters: Map<Text, Size>, lines: List<NumberedStep> = [] }
 
 // A picture's `do`, and the actions that follow it, up to any next one.
-data Use { picture: Size, line_number: Int, call: Call, followed_by: List<Action> = [] }
+pub data Use { picture: Size, line_number: Int, call: Call, followed_by: List<Action> = [] }
 
 type Line =
   | picture(name: Text)
@@ -127,9 +129,10 @@ pub fn parse(text: Str) -> Manual {
 }
 
 fn Manual.write_out(edit self, uses: [Use], routines: Routines) {
+  routines.check_limits(uses)
   for use in uses {
     edit picture = @pictures[use.picture]
-    for line in take routines.write_out(use.call, use.line_number) {
+    for line in take routines.write_out(use) {
       match take line {
         :act(action) => picture.recipe.push(action)
         :undo(action, by, line_number) => if @undos.get_or_insert(action, by) != by {

@@ -1,7 +1,10 @@
 // A manual's routines, and what a picture's use of one comes to when it's written out.
 import graph
-import ./manual { Action, Call, Draft, Mistake, NumberedStep, Problem }
+import ./manual { Action, Call, Draft, Mistake, NumberedStep, Problem, Use }
 import ./template { Template }
+
+const max_lines = 100_000
+const max_value_bytes = 1000
 
 type Pattern = click(label: Template) | fill(field: Template, text: Template) | back
 
@@ -13,7 +16,11 @@ type Step =
 
 type Line { number: Int, step: Step }
 
-type Routine { parameter_count: Size, lines: List<Line> }
+type Routine {
+  parameter_count: Size,
+  lines: List<Line>,
+  total_lines: Int,  // in one use, with those of the routines it uses, or `max_lines + 1` if more
+}
 
 pub type Written = act(Action) | undo(action: Action, by: Action, line_number: Int)
 
@@ -28,8 +35,9 @@ pub fn Routines.new(drafts: Map<Text, Draft>) -> Routines {
   for name in dependency_order(drafts) {
     draft = drafts[name]
     lines = draft.lines.map(line => routines.read(line, draft.parameters))
+    total_lines = min(lines.sum(line => routines.total_lines(line)), max_lines + 1)
     routines.positions[name] = routines.in_order.size
-    routines.in_order.push(Routine { parameter_count: draft.parameters.size, lines })
+    routines.in_order.push(Routine { parameter_count: draft.parameters.size, lines, total_lines })
   }
 
   routines
@@ -77,6 +85,49 @@ fn Routines.find(self, call: Call, line_number: Int) -> Size {
   position
 }
 
+fn Routines.total_lines(self, line: Line) -> Int {
+  if line.step is :call(routine, _) { 1 + @in_order[routine].total_lines } else { 1 }
+}
+
+// Refuses a manual that's too large to write out. This builds no text, since a few lines that are
+// within the limits can come to gigabytes before a later one passes them.
+pub fn Routines.check_limits(self, uses: [Use]) {
+  var total_lines = 0
+  for use in uses {
+    total_lines += @in_order[@find(use.call, use.line_number)].total_lines
+    if total_lines > max_lines {
+      fail Mistake { line_number: use.line_number, problem: :too_many_lines }
+    }
+  }
+
+  @check_value_sizes(uses)
+}
+
+// A `do` with just the sizes of its values.
+data SizedCall { line_number: Int, routine: Size, sizes: List<Int> }
+
+fn Routines.check_value_sizes(self, uses: [Use]) {
+  var seen = Set<(Size, List<Int>)>()
+  var pending = uses.reversed().map(use => SizedCall {
+    line_number: use.line_number,
+    routine: @find(use.call, use.line_number),
+    sizes: use.call.values.map(value => value.size),
+  })
+
+  while pending.pop() is some(call) {
+    if call.sizes.any(size => size > max_value_bytes) {
+      fail Mistake { line_number: call.line_number, problem: :long_value }
+    }
+
+    if not seen.add((call.routine, call.sizes)) { continue }
+    for line in reverse @in_order[call.routine].lines {
+      :call(routine, values) = line.step else continue
+      sizes = values.map(value => value.size(call.sizes))
+      pending.push(SizedCall { line_number: line.number, routine, sizes })
+    }
+  }
+}
+
 // An action is taken apart before any value goes into it, so a value's `=` or `->` means nothing.
 fn Pattern.parse(action: Action, parameters: Map<Text, Size>) -> Pattern {
   match action {
@@ -103,10 +154,10 @@ fn Line.fill_in(self, values: [Text]) -> Filled {
 }
 
 // Returns the actions and undos that a picture's `do` stands for.
-pub fn Routines.write_out(self, call: Call, line_number: Int) -> List<Written> {
+pub fn Routines.write_out(self, use: Use) -> List<Written> {
   // Routines may nest deeper than the stack would allow, so this doesn't recurse.
   var written = List<Written>()
-  var pending: List<Filled> = [:call(@find(call, line_number), call.values)]
+  var pending: List<Filled> = [:call(@find(use.call, use.line_number), use.call.values)]
   while pending.pop() is some(next) {
     match take next {
       :written(line) => written.push(line)

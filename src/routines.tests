@@ -146,3 +146,53 @@ test "a circle of routines is refused at one of its own lines" {
     "routine a\n  do b\nroutine b\n  do e\n  do c\nroutine c\n  do d\nroutine d\n  do b\nroutine e"
   expect mistake_in(text) is some((5 | 7 | 9, :circular_routine))
 }
+
+test "the pictures may take 100,000 lines of routines, counting `do`, `undo` and each use" {
+  routines = """
+    routine two
+      back
+      undo click A -> back
+    routine one
+      back
+    routine hundred
+      back
+    """
+    + "\n  do two".repeat(33)
+
+  // A picture's own lines don't count.
+  most = routines + "\npicture a\n  back" + "\n  do hundred".repeat(1000) + "\npicture b\n  back"
+  expect manual.parse(most).pictures.map(picture => picture.recipe.size) == [34_001, 1]
+  expect mistake_in("{most}\n  do one\n  do one") == (most.lines().size + 1, Problem.too_many_lines)
+}
+
+// Routine N does the one before it twice, and the first is empty.
+fn doubling(levels: Size) -> Text {
+  "routine r0\n" + List.filled_by(levels, n => "routine r{n + 1}\n  do r{n}\n  do r{n}\n").join("")
+}
+
+test "routines that double seventy times are refused, unless no picture uses them" {
+  expect mistake_in(doubling(70) + "picture home\n  do r70") == (213, Problem.too_many_lines)
+  expect mistake_in(doubling(70) + "picture home\n  do r15") is none
+}
+
+test "a value may have 1,000 bytes, once it's filled in" {
+  routines = `
+    routine show: text
+      fill {text}{text} = {text}{text}
+    routine ignore: text
+    routine double: text
+      do show: {text}
+      do ignore: {text}é{text}
+    `
+  with_lines =
+    "{routines}\nroutine unused\n  do show: {"x".repeat(1001)}\npicture a\n  do double: x"
+  expect mistake_in("{with_lines}\n  do show:  {"é".repeat(500)} ") is none
+  expect mistake_in("{with_lines}\n  do show: x{"é".repeat(500)}") == (11, Problem.long_value)
+  expect mistake_in("{with_lines}\n  do double: {"x".repeat(499)}") is none
+  expect mistake_in("{with_lines}\n  do double: {"x".repeat(500)}") == (6, Problem.long_value)
+}
+
+test "a value that doubles seventy times is refused where it passes the limit" {
+  text = List.filled_by(70, n => "routine r{n}: v\n  do r{n + 1}: \{v}\{v}\n").join("")
+  expect mistake_in(text + "routine r70: v\npicture a\n  do r0: x") == (20, Problem.long_value)
+}

@@ -37,3 +37,11 @@ pub fn Template.fill_in(self, values: [Text]) -> Text {
 
   text
 }
+
+// Returns the size that `fill_in` would give it, for values of these sizes.
+pub fn Template.size(self, value_sizes: [Int]) -> Int {
+  @pieces.sum(piece => match piece {
+    :plain(plain) => plain.size
+    :parameter(position) => value_sizes[position]
+  })
+}
