@@ -28,8 +28,11 @@ pub Action is Shown {
   }
 }
 
-// The recipe is the actions that lead to the picture's screen from a fresh account.
-pub data Picture { name: Text, recipe: List<Action> }
+pub data RoutineLine { number: Int, routine: Text }
+
+// The recipe is the actions that lead to the picture's screen from a fresh account. `typed_on` goes
+// by position in the recipe, and leaves out the actions that were typed on the picture's own lines.
+pub data Picture { name: Text, recipe: List<Action>, typed_on: Map<Int, RoutineLine> = Map() }
 
 // For each action that can be undone, the action that undoes it.
 pub type Undos = Map<Action, Action>
@@ -134,7 +137,10 @@ fn Manual.write_out(edit self, uses: [Use], routines: Routines) {
     edit picture = @pictures[use.picture]
     for line in take routines.write_out(use) {
       match take line {
-        :act(action) => picture.recipe.push(action)
+        :act(action, typed_on) => {
+          if typed_on is some(place) { picture.typed_on[picture.recipe.size] = place }
+          picture.recipe.push(action)
+        }
         :undo(action, by, line_number) => if @undos.get_or_insert(action, by) != by {
           fail Mistake { line_number, problem: :different_undo }
         }

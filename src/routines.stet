@@ -1,7 +1,7 @@
 // A manual's routines, and what a picture's use of one comes to when it's written out.
 import graph
-import ./manual { Action, Call, Draft, Mistake, NumberedStep, Problem, Use }
-import ./template { Template }
+import ./manual { Action, Call, Draft, Mistake, NumberedStep, Problem, RoutineLine, Use }
+import ./template { Template, Value }
 
 const max_lines = 100_000
 const max_value_bytes = 1000
@@ -17,15 +17,18 @@ type Step =
 type Line { number: Int, step: Step }
 
 type Routine {
+  name: Text,
   parameter_count: Size,
   lines: List<Line>,
   total_lines: Int,  // in one use, with those of the routines it uses, or `max_lines + 1` if more
 }
 
-pub type Written = act(Action) | undo(action: Action, by: Action, line_number: Int)
+pub type Written =
+  | act(Action, typed_on: RoutineLine?)
+  | undo(action: Action, by: Action, line_number: Int)
 
 // A routine's line with its values filled in.
-type Filled = written(Written) | call(routine: Size, values: List<Text>)
+type Filled = written(Written) | call(routine: Size, values: List<Value>)
 
 // Each routine comes after those that it uses.
 pub type Routines { in_order: List<Routine> = [], positions: Map<Text, Size> = Map() }
@@ -37,7 +40,12 @@ pub fn Routines.new(drafts: Map<Text, Draft>) -> Routines {
     lines = draft.lines.map(line => routines.read(line, draft.parameters))
     total_lines = min(lines.sum(line => routines.total_lines(line)), max_lines + 1)
     routines.positions[name] = routines.in_order.size
-    routines.in_order.push(Routine { parameter_count: draft.parameters.size, lines, total_lines })
+    routines.in_order.push(Routine {
+      name,
+      parameter_count: draft.parameters.size,
+      lines,
+      total_lines,
+    })
   }
 
   routines
@@ -137,33 +145,48 @@ fn Pattern.parse(action: Action, parameters: Map<Text, Size>) -> Pattern {
   }
 }
 
-fn Pattern.fill_in(self, values: [Text]) -> Action {
+// Also returns where the action was typed, which is where its label or field was.
+fn Pattern.fill_in(self, values: [Value], line: RoutineLine) -> (Action, RoutineLine?) {
   match self {
-    :click(label) => :click(label.fill_in(values))
-    :fill(field, text) => :fill(field.fill_in(values), text.fill_in(values))
-    :back => :back
+    :click(template) => {
+      label = template.fill_in(values, line)
+      (:click(label.text), label.typed_on)
+    }
+    :fill(template, text) => {
+      field = template.fill_in(values, line)
+      (:fill(field.text, text.fill_in(values, line).text), field.typed_on)
+    }
+    :back => (:back, line)
   }
 }
 
-fn Line.fill_in(self, values: [Text]) -> Filled {
-  match @step {
-    :act(pattern) => :written(:act(pattern.fill_in(values)))
-    :undo(action, by) => :written(:undo(action.fill_in(values), by.fill_in(values), @number))
-    :call(routine, templates) => :call(routine, templates.map(value => value.fill_in(values)))
+fn Step.fill_in(self, values: [Value], line: RoutineLine) -> Filled {
+  match self {
+    :act(pattern) => {
+      (action, typed_on) = pattern.fill_in(values, line)
+      :written(:act(action, typed_on))
+    }
+    :undo(action, by) =>
+      :written(:undo(action.fill_in(values, line).0, by.fill_in(values, line).0, line.number))
+    :call(routine, templates) => :call(routine, templates.map(value => value.fill_in(values, line)))
   }
+}
+
+fn Routine.fill_in(self, values: [Value]) -> List<Filled> {
+  @lines.map(line => line.step.fill_in(values, RoutineLine { number: line.number, routine: @name }))
 }
 
 // Returns the actions and undos that a picture's `do` stands for.
 pub fn Routines.write_out(self, use: Use) -> List<Written> {
+  given = use.call.values.map(text => Value { text, typed_on: none })
+
   // Routines may nest deeper than the stack would allow, so this doesn't recurse.
   var written = List<Written>()
-  var pending: List<Filled> = [:call(@find(use.call, use.line_number), use.call.values)]
+  var pending: List<Filled> = [:call(@find(use.call, use.line_number), given)]
   while pending.pop() is some(next) {
     match take next {
       :written(line) => written.push(line)
-      :call(routine, values) => for line in reverse @in_order[routine].lines {
-        pending.push(line.fill_in(values))
-      }
+      :call(routine, values) => pending.append(@in_order[routine].fill_in(values).reversed())
     }
   }
 

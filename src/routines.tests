@@ -102,6 +102,46 @@ test "two different undos for one action are refused, wherever the other is decl
   expect mistake_in("{other}\n{dialog}") == (3 + other.lines().size, Problem.different_undo)
 }
 
+// Where a picture's last action was typed, if this is its last line.
+fn typed_on(line: Str) -> Text {
+  routines = `
+    routine open: label
+      click {label}
+    routine tab: n
+      click Tab {n}
+    routine write: field | text
+      fill {field} = {text}
+    routine name: text
+      fill Name = {text}
+    routine search: text
+      do write: Search | {text}
+    routine pass: label
+      do open: {label}
+    routine pass-twice: label
+      do pass: {label}{label}
+    routine workspace
+      do pass: Workspace
+    routine leave
+      back
+    `
+  picture = manual.parse("{routines}\npicture a\n  back\n  do leave\n  {line}").pictures[0]
+  place = picture.typed_on.get(2) else return "the picture"
+  "{place.number} in {place.routine}"
+}
+
+test typed_on {
+  "click A"          => "the picture"
+  "do open: A"       => "the picture"
+  "do pass: A"       => "the picture"
+  "do write: A | B"  => "the picture"
+  "do tab: 2"        => "4 in tab"
+  "do name: Ada"     => "8 in name"
+  "do search: bills" => "10 in search"
+  "do pass-twice: A" => "14 in pass-twice"
+  "do workspace"     => "16 in workspace"
+  "do leave"         => "18 in leave"
+}
+
 test mistake_in {
   "routine"                                         => (1, :bad_routine)
   "routine Save"                                    => (1, :bad_routine)

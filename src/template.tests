@@ -2,7 +2,8 @@
 fn filled(text: Str, a: Str) -> Text? {
   parameters: Map<Text, Size> = Map.of_pairs([("a", 0), ("b-2", 1)])
   template = Template.parse(text, parameters) catch _ { return none }
-  template.fill_in([Text(a), "B"])
+  values = [a, "B"].map(value => Value { text: value, typed_on: none })
+  template.fill_in(values, RoutineLine { number: 1, routine: "r" }).text
 }
 
 test filled {
