@@ -103,7 +103,7 @@ fn run(options: Options) -> u8 {
 
   // Nothing is saved until every session has finished, since a step may yet break above a picture.
   outcomes = book.pictures.map(picture => album.update(folder, picture, findings))
-  io.write_stdout(report.text(book.pictures, outcomes, findings)) catch e {
+  io.write_stdout(report.text(options.manual.text(), book.pictures, outcomes, findings)) catch e {
     return io.report(Exit.lost_work.code, "retake: the report is incomplete: {e}")
   }
 

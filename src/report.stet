@@ -2,13 +2,20 @@
 import printf
 import ./album { Outcome }
 import ./findings { BrokenStep, Findings }
+import ./fixes { Fix }
 import ./manual { Action, Picture }
 
 // `outcomes` has one for each picture.
-pub fn text(pictures: [Picture], outcomes: [Outcome], findings: Findings) -> Text {
+pub fn text(
+  manual_path: Str,
+  pictures: [Picture],
+  outcomes: [Outcome],
+  findings: Findings,
+) -> Text {
   var lines = List<Text>()
   for index, picture in pictures { lines.push(picture_line(picture.name, outcomes[index])) }
   lines.append(findings.broken.map(step => broken_line(step, pictures)).sorted())
+  lines.append(fixes.list(pictures, findings.broken).map(fix => fix_line(manual_path, fix)))
   lines.append(
     findings.failed_undos
       .map(undo => "bad undo   {undo.action} -> {undo.by}: {undo.trouble}")
@@ -38,6 +45,11 @@ fn broken_line(step: BrokenStep, pictures: [Picture]) -> Text {
   place = if step.path.is_empty() { "a fresh account" } else { path }
   beneath = pictures.count(picture => step.blocks(picture))
   "broken     {place}: {step.trouble} ({beneath.with_noun("picture", "pictures")} beneath it)"
+}
+
+fn fix_line(manual_path: Str, fix: Fix) -> Text {
+  count = fix.picture_count.with_noun("picture", "pictures")
+  "fix        {manual_path}:{fix.line.number} in {fix.line.routine} ({count})"
 }
 
 fn spoiled_line(name: Str, undone: Set<Action>) -> Text {

@@ -1,4 +1,5 @@
 import ./findings { FailedUndo, Suspect }
+import ./manual
 import ./samples { Button, Recipes, clicks, generated_manual, manual_of }
 
 test "pictures come in the manual's order, and then broken steps and bad undos, each sorted" {
@@ -10,7 +11,7 @@ test "pictures come in the manual's order, and then broken steps and bad undos, 
 
   pictures = manual_of(["y", "c", "ab", "x", "a", "abc"]).pictures
   outcomes = [Outcome.new, :kept, :missing, :unsaved("the disk is full"), :unchanged, :kept]
-  expect text(pictures, outcomes, findings).lines() == [
+  expect text("manual", pictures, outcomes, findings).lines() == [
     "new        y",
     "kept       c",
     "missing    ab",
@@ -38,7 +39,7 @@ test "spoiled pictures come last, in the manual's order, unless they're beneath 
 
   pictures = manual_of(["d", "b", "c", "a", "e", "f"]).pictures
   outcomes = [Outcome.new, :new, :kept, :unchanged, :unsaved("the disk is full"), :new]
-  expect text(pictures, outcomes, findings).lines()[pictures.size..] == [
+  expect text("manual", pictures, outcomes, findings).lines()[pictures.size..] == [
     "broken     click c: the session crashed (1 picture beneath it)",
     "bad undo   click y -> back: the session crashed",
     "spoiled    d: after undoing click x",
@@ -54,6 +55,57 @@ test "a spoiled picture's undone actions are sorted as text" {
     == "spoiled    p: after undoing back, click B, click a, fill A 1 =, fill A = 1"
 }
 
+const with_routines = `
+  routine open: label
+    click {label}
+  routine start
+    do open: a
+  picture once
+    do start
+  picture twice
+    do start
+    do start
+  routine finish
+    click b
+  picture finished
+    do finish
+  picture typed
+    click a
+  picture elsewhere
+    do open: c
+    do start
+  `
+
+test "fix lines come between broken steps and bad undos, and count each picture once" {
+  var findings = Findings.new()
+  for path in ["b", "aa", "a"] {
+    findings.add_broken(BrokenStep { path: clicks(path), trouble: :gone })
+  }
+
+  findings.add_failed_undo(FailedUndo { action: :click("a"), by: :back, trouble: :gone })
+
+  pictures = manual.parse(with_routines).pictures.reversed()
+  outcomes = pictures.map(_ => Outcome.kept)
+  expect text("my\nmanual", pictures, outcomes, findings).lines()[pictures.size + 2..] == [
+    "broken     click b: the session crashed (1 picture beneath it)",
+    "fix        my\u{fffd}manual:4 in start (2 pictures)",
+    "fix        my\u{fffd}manual:11 in finish (1 picture)",
+    "bad undo   click a -> back: the session crashed",
+    "0 new, 0 unchanged, 5 kept, 3 broken steps",
+  ]
+}
+
+fn fix_lines(broken: [Str]) -> List<Text> {
+  steps = broken.map(path => BrokenStep { path: clicks(path), trouble: :gone })
+  fixes.list(manual.parse(with_routines).pictures, steps).map(fix => fix_line("m", fix))
+}
+
+test "only the failed action's line is to be fixed, and only for the pictures beneath it" {
+  expect fix_lines([each("", "c", "ab", "aaa")]).is_empty()
+  expect fix_lines([each("aa", "ca")]) == ["fix        m:4 in start (1 picture)"]
+  expect fix_lines(["ca", "c", "a"]) == ["fix        m:4 in start (3 pictures)"]
+}
+
 fn report_after(broken: [Picture], bad_undos: [Button]) -> Text {
   var findings = Findings.new()
   for picture in broken {
@@ -64,7 +116,7 @@ fn report_after(broken: [Picture], bad_undos: [Button]) -> Text {
     findings.add_failed_undo(FailedUndo { action: :click(button.name), by: :back, trouble: :gone })
   }
 
-  text([], [], findings)
+  text("manual", [], [], findings)
 }
 
 test "each trouble gets one line, however often and in whatever order it was found" (
@@ -81,7 +133,7 @@ test "each trouble gets one line, however often and in whatever order it was fou
 test "text from the app can't add a line to the report, or control the terminal" {
   var findings = Findings.new()
   findings.add_broken(BrokenStep { path: [], trouble: :refused("a\nnew        b\u{1b}[2J") })
-  expect text([], [], findings).lines()[0]
+  expect text("manual", [], [], findings).lines()[0]
     == "broken     a fresh account: a\u{fffd}new        b\u{fffd}[2J (0 pictures beneath it)"
 }
 
