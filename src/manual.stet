@@ -65,7 +65,7 @@ pub data Mistake { line_number: Int, problem: Problem }
 // What follows a `do`.
 pub data Call { name: Text, values: List<Text> }
 
-// An indented line. Only a routine's can be an undo.
+// An indented line of a routine.
 pub type Step = act(Action) | call(Call) | undo(action: Action, by: Action)
 pub data NumberedStep { number: Int, step: Step }
 
@@ -78,10 +78,12 @@ pub data Use { picture: Size, line_number: Int, call: Call, followed_by: List<Ac
 type Line =
   | picture(name: Text)
   | routine(name: Text, Draft)
-  | step(Step)
+  | routine_step(Step)
+  | act(Action)
+  | call(Call)
   | undo(action: Action, by: Action)
 
-// What the next indented action is added to: nothing, or the latest picture, use or routine.
+// What the next indented line is added to: nothing, or the latest picture, use or routine.
 type Block = nothing | picture | use | routine
 
 pub fn parse(text: Str) -> Manual {
@@ -105,16 +107,15 @@ pub fn parse(text: Str) -> Manual {
           drafts[name] = draft
           block = :routine
         }
-        :step(_) if block is :nothing => fail Problem.stray_action
-        :step(step) if block is :routine =>
+        :routine_step(step) =>
           drafts.value_at(drafts.size - 1).lines.push(NumberedStep { number: line_number, step })
-        :step(:act(action)) if block is :use => uses[uses.size - 1].followed_by.push(action)
-        :step(:act(action)) => manual.pictures[manual.pictures.size - 1].recipe.push(action)
-        :step(:call(call)) => {
+        :act(_) | :call(_) if block is :nothing => fail Problem.stray_action
+        :act(action) if block is :use => uses[uses.size - 1].followed_by.push(action)
+        :act(action) => manual.pictures[manual.pictures.size - 1].recipe.push(action)
+        :call(call) => {
           uses.push(Use { picture: manual.pictures.size - 1, line_number, call })
           block = :use
         }
-        :step(:undo(_, _)) => panic("only a routine's line is read as an indented undo")
         :undo(action, by) => {
           if manual.undos.has(action) { fail Problem.repeated_undo }
           manual.undos[action] = by
@@ -159,7 +160,9 @@ spec fn has_distinct_names(pictures: [Picture]) -> Bool {
 
 fn parse_line(line: Str, is_in_routine: Bool) -> Line {
   if line.starts_with(" ") or line.starts_with("\t") {
-    return :step(parse_step(line, is_in_routine))
+    if is_in_routine { return :routine_step(parse_step(line)) }
+    (word, rest) = first_word(line)
+    return if word == "do" { :call(parse_call(rest)) } else { :act(action_of(word, rest)) }
   }
 
   match first_word(line) {
@@ -187,14 +190,14 @@ fn parse_routine(heading: Str) -> Line {
   :routine(name, Draft { parameters })
 }
 
-fn parse_step(line: Str, is_in_routine: Bool) -> Step {
+fn parse_step(line: Str) -> Step {
   match first_word(line) {
     ("do", call) => :call(parse_call(call))
-    ("undo", pair) if is_in_routine => {
+    ("undo", pair) => {
       (action, by) = parse_undo(pair)
       :undo(action, by)
     }
-    else => :act(parse_action(line))
+    (word, rest) => :act(action_of(word, rest))
   }
 }
 
@@ -211,7 +214,13 @@ fn parse_call(text: Str) -> Call {
 }
 
 fn parse_action(text: Str) -> Action {
-  match first_word(text) {
+  (word, rest) = first_word(text)
+  action_of(word, rest)
+}
+
+// It reads most lines of a manual, where a call for each has a measurable cost.
+inline fn action_of(word: Str, operands: Str) -> Action {
+  match (word, operands) {
     ("back", "") => :back
     ("click", label) if not label.is_empty() => :click(label)
     ("fill", rest) if rest.cut('=') is (field, some(value)) and not field.is_blank() =>
