@@ -115,7 +115,7 @@ pub fn Routines.check_limits(self, uses: [Use]) {
 data SizedCall { line_number: Int, routine: Size, sizes: List<Int> }
 
 fn Routines.check_value_sizes(self, uses: [Use]) {
-  var seen = Set<(Size, List<Int>)>()
+  var latest = Map<Size, List<Int>>()  // for each routine, the sizes that it was last checked with
   var pending = uses.reversed().map(use => SizedCall {
     line_number: use.line_number,
     routine: @find(use.call, use.line_number),
@@ -127,7 +127,7 @@ fn Routines.check_value_sizes(self, uses: [Use]) {
       fail Mistake { line_number: call.line_number, problem: :long_value }
     }
 
-    if not seen.add((call.routine, call.sizes)) { continue }
+    if latest.put(call.routine, call.sizes) == call.sizes { continue }
     for line in reverse @in_order[call.routine].lines {
       :call(routine, values) = line.step else continue
       sizes = values.map(value => value.size(call.sizes))
