@@ -1,7 +1,9 @@
 // A manual's routines, and what a picture's use of one comes to when it's written out.
+part meaning
+
 import graph
 import ./manual { Action, Call, Draft, Mistake, NumberedStep, Problem, RoutineLine, Use }
-import ./template { Template, Value }
+import ./template { MeantValue, Template, Value }
 
 const max_lines = 100_000
 const max_value_bytes = 1000
@@ -30,8 +32,13 @@ pub type Written =
 // A routine's line with its values filled in.
 type Filled = written(Written) | call(routine: Size, values: List<Value>)
 
-// Each routine comes after those that it uses.
 pub type Routines { in_order: List<Routine> = [], positions: Map<Text, Size> = Map() }
+  // Each routine comes after those that it uses, so none uses itself.
+  claim every position, routine in @in_order {
+    every line in routine.lines {
+      if line.step is :call(used, _) { used < position }
+    }
+  }
 
 pub fn Routines.new(drafts: Map<Text, Draft>) -> Routines {
   var routines = Routines {}
@@ -147,6 +154,9 @@ fn Pattern.parse(action: Action, parameters: Map<Text, Size>) -> Pattern {
 
 // Also returns where the action was typed, which is where its label or field was.
 fn Pattern.fill_in(self, values: [Value], line: RoutineLine) -> (Action, RoutineLine?) {
+  spec meant = values.map(value => value.meant())
+  claim meant_action(result.0) == @meaning(meant, line) and result.1 == @typed_on(meant, line)
+
   match self {
     :click(template) => {
       label = template.fill_in(values, line)
@@ -172,21 +182,55 @@ fn Step.fill_in(self, values: [Value], line: RoutineLine) -> Filled {
   }
 }
 
-fn Routine.fill_in(self, values: [Value]) -> List<Filled> {
-  @lines.map(line => line.step.fill_in(values, RoutineLine { number: line.number, routine: @name }))
+fn Routines.fill_in(self, position: Size, values: [Value]) -> List<Filled> {
+  spec meant = values.map(value => value.meant())
+  claim result.flat_map(line => @meant(line)) == @meaning(position, meant)
+
+  routine = @in_order[position]
+  var filled = List<Filled>()
+  for index, line in routine.lines {
+    invariant filled.flat_map(done => @meant(done))
+      == routine.lines[..index].flat_map(done => @line_meaning(position, done, meant))
+
+    next = line.step.fill_in(values, RoutineLine { number: line.number, routine: routine.name })
+    prove @meant(next) == @line_meaning(position, line, meant)
+    filled.push(next)
+  }
+
+  filled
 }
 
 // Returns the actions and undos that a picture's `do` stands for.
 pub fn Routines.write_out(self, use: Use) -> List<Written> {
+  spec meant = use.call.values.map(text => MeantValue { text: text.bytes, typed_on: none })
+  claim if succeeds {
+    @positions.get(use.call.name) is some(position)
+      and result.map(line => line.meant()) == @meaning(position, meant)
+  }
+
   given = use.call.values.map(text => Value { text, typed_on: none })
+  prove given.map(value => value.meant()) == meant
+  first = @find(use.call, use.line_number)
 
   // Routines may nest deeper than the stack would allow, so this doesn't recurse.
-  var written = List<Written>()
-  var pending: List<Filled> = [:call(@find(use.call, use.line_number), given)]
+  var written = List<Written>(), pending: List<Filled> = [:call(first, given)]
   while pending.pop() is some(next) {
+    invariant written.map(line => line.meant()) + pending.reversed().flat_map(line => @meant(line))
+      == @meaning(first, meant)
+
+    proof stacked(pending, [next], line => @meant(line))
+    prove identical([next].reversed(), [next])
+    prove written.map(line => line.meant())
+        + @meant(next)
+        + pending.reversed().flat_map(line => @meant(line))
+      == @meaning(first, meant)
     match take next {
       :written(line) => written.push(line)
-      :call(routine, values) => pending.append(@in_order[routine].fill_in(values).reversed())
+      :call(routine, values) => {
+        lines = @fill_in(routine, values)
+        proof stacked(pending, lines, line => @meant(line))
+        pending.append(lines.reversed())
+      }
     }
   }
 

@@ -28,13 +28,44 @@ pub fn Template.parse(text: Str, parameters: Map<Text, Size>) -> Template {
   Template { pieces }
 }
 
-// A value goes in as it is, and is never read again for braces. The result was typed on the
-// template's own line, unless it's nothing but one value.
+// A Value as claims see it, with no limit on its size.
+pub spec data MeantValue { text: [u8], typed_on: RoutineLine? }
+
+pub spec fn Value.meant(self) -> MeantValue {
+  MeantValue { text: @text.bytes, typed_on: @typed_on }
+}
+
+// Each parameter stands for its value. The whole was typed on its own line, unless it's nothing but
+// one parameter.
+pub spec fn Template.meaning(self, values: [MeantValue], here: RoutineLine) -> MeantValue {
+  MeantValue {
+    text: @pieces.flat_map(piece => piece.meaning(values)),
+    typed_on: if @pieces is [:parameter(position)] and position < values.size {
+      values[position].typed_on
+    } else {
+      here
+    },
+  }
+}
+
+spec fn Piece.meaning(self, values: [MeantValue]) -> [u8] {
+  match self {
+    :plain(plain) => plain.bytes
+    :parameter(position) => if position < values.size { values[position].text } else { [] }
+  }
+}
+
+// A value goes in as it is, and is never read again for braces.
 pub fn Template.fill_in(self, values: [Value], line: RoutineLine) -> Value {
+  spec meant = values.map(value => value.meant())
+  claim result.meant() == @meaning(meant, line)
+
   if @pieces is [:parameter(position)] { return values[position] }
 
   var text = ""
-  for piece in @pieces {
+  for index, piece in @pieces {
+    invariant text.bytes == @pieces[..index].flat_map(done => done.meaning(meant))
+
     match piece {
       :plain(plain) => text.add(plain)
       :parameter(position) => text.add(values[position].text)
