@@ -138,17 +138,30 @@ fn Manual.write_out(edit self, uses: [Use], routines: Routines) {
     edit picture = @pictures[use.picture]
     for line in take routines.write_out(use) {
       match take line {
-        :act(action, typed_on) => {
-          if typed_on is some(place) { picture.typed_on[picture.recipe.size] = place }
-          picture.recipe.push(action)
-        }
-        :undo(action, by, line_number) => if @undos.get_or_insert(action, by) != by {
-          fail Mistake { line_number, problem: :different_undo }
-        }
+        :act(action, typed_on) => picture.add(action, typed_on)
+        :undo(action, by, line_number) => declare_undo(edit @undos, action, by, line_number)
       }
     }
 
     picture.recipe.extend(use.followed_by)
+  }
+}
+
+fn Picture.add(edit self, take action: Action, typed_on: RoutineLine?) {
+  if typed_on is some(line) { @typed_on[@recipe.size] = line }
+  @recipe.push(action)
+}
+
+fn declare_undo(edit undos: Undos, action: Action, by: Action, line_number: Int) {
+  claim fails == ((old undos).get(action) is some(known) and known != by)
+  claim if succeeds { undos.get(action) == by }
+
+  // A routine never changes an undo that's been declared, or adds any but its own.
+  claim every other, known in old undos { undos.get(other) == known }
+  claim every other, _ in undos { other == action or (old undos).has(other) }
+
+  if undos.get_or_insert(action, by) != by {
+    fail Mistake { line_number, problem: :different_undo }
   }
 }
 
