@@ -93,6 +93,9 @@ pub fn parse(text: Str) -> Manual {
   var manual = Manual {}, names = Set<Text>(), block = Block.nothing
   var drafts = Map<Text, Draft>(), uses = List<Use>()
   for index, line in text.trim_prefix("\u{feff}").lines() {
+    invariant has_distinct_names(manual.pictures)
+    invariant every picture in manual.pictures { names.has(picture.name) }
+
     if line.is_blank() or line.trim_start().starts_with("#") { continue }
     line_number = index + 1
     {
@@ -133,6 +136,9 @@ pub fn parse(text: Str) -> Manual {
 }
 
 fn Manual.write_out(edit self, uses: [Use], routines: Routines) {
+  claim @pictures.size == old @pictures.size
+  claim every index, picture in old @pictures { @pictures[index].name == picture.name }
+
   routines.check_limits(uses)
   for use in uses {
     edit picture = @pictures[use.picture]
