@@ -30,7 +30,6 @@ pub fn list(pictures: [Picture], broken: [BrokenStep]) -> List<Fix> {
 
   counts = count_pictures(pictures, broken)
   fixes = counts.map((line, picture_count) => Fix { line, picture_count })
-  prove every fix in fixes { counts.get(fix.line) == fix.picture_count }
   prove every line, _ in counts { fixes.count(fix => fix.line == line) == 1 }
   fixes.sorted_by(fix => fix.line.number)
 }

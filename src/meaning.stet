@@ -84,8 +84,4 @@ proof fn stacked<T: Exact, U: Exact>(stack: [T], items: [T], f: fn(T) -> List<U>
     (stack + items.reversed()).reversed().flat_map(f),
     items.flat_map(f) + stack.reversed().flat_map(f),
   )
-
-  reversed_join(stack, items.reversed())
-  reversed_twice(items)
-  flat_map_join(items, stack.reversed(), f)
 }

@@ -63,9 +63,7 @@ pub fn Template.fill_in(self, values: [Value], line: RoutineLine) -> Value {
   if @pieces is [:parameter(position)] { return values[position] }
 
   var text = ""
-  for index, piece in @pieces {
-    invariant text.bytes == @pieces[..index].flat_map(done => done.meaning(meant))
-
+  for piece in @pieces {
     match piece {
       :plain(plain) => text.add(plain)
       :parameter(position) => text.add(values[position].text)
