@@ -1,7 +1,11 @@
 # Notes
 
 ## Open questions
-None.
+- Should there be a limit on a written-out label, field or text? The ticket gives none, so there's
+  none. A line that repeats a 1,000-byte value a thousand times, used 100,000 times, is within the
+  limits, and would need 100 GB.
+- Should the three old messages that list the kinds of line mention `routine` and `do`? They're
+  unchanged, since a manual without routines has to answer as it did.
 
 ## Rules that must always hold
 1. A picture shows my recipe and nothing else: it's taken only when the session's actions, less

@@ -27,11 +27,13 @@ new        profile
 kept       team
 kept       team-invited
 broken     click Settings > click Team: 'Settings' has no button 'Team' (2 pictures beneath it)
+fix        demo/manual.txt:23 in team (2 pictures)
 1 new, 5 unchanged, 2 kept, 1 broken step
 ```
 
 A picture beneath a broken step is `kept`, or `missing` if there's no old one. One whose file can't
 be read or written is `unsaved`. A `bad undo` line names an undo that failed, which only costs time.
+A `fix` line names the line of a [routine](#routines) where a broken step was typed.
 
 | Option | Default | Meaning |
 |-|-|-|
@@ -94,6 +96,60 @@ An undo may also change the browser's history, as a click of Cancel does. So a s
 rather than do a recipe's `back` after an undo. An undo by `back` is still tried there, and is
 reported as bad if it lands on another screen.
 
+## Routines
+
+Steps that many recipes share can be typed once, as in [demo/manual.txt](demo/manual.txt):
+
+```text
+routine open: label
+  click {label}
+  undo click {label} -> back
+
+routine page: area | page
+  do open: Workspace
+  do open: {area}
+  do open: {page}
+
+picture plans
+  do page: Billing | Plans
+  click Save
+```
+
+- `routine NAME`, or `routine NAME: PARAMETER | PARAMETER…`, can go anywhere in the manual. These
+  names are spelled like pictures' names, and a routine and a picture may share one.
+- `do NAME`, or `do NAME: VALUE | VALUE…`, in a picture or a routine, stands for that routine's
+  lines. Values are trimmed, and can't be empty or hold `|`.
+- In a routine, `{parameter}` in a label, field, text or value stands for its value. A value is only
+  ever text, so its `=`, `->` or braces mean nothing. Braces in a picture's own lines, or around
+  anything but a name, are plain text.
+- An indented `undo` in a routine declares that undo for the whole manual, for each use that a
+  picture makes of the routine. It may repeat another undo exactly. `do` can't be part of an undo.
+
+Everything else goes by the written-out actions, so a step is one step whether a routine gave it or
+you typed it.
+
+If the app renames Workspace, the broken step is followed by the line to fix, with the number of
+pictures that got the failed action from it:
+
+```text
+fix        manual.txt:6 in page (1 picture)
+```
+
+That's line 6 and not line 2, because a label or field that's nothing but one `{parameter}` was
+typed where its value was. A picture's own lines get no `fix` line.
+
+A manual is refused, with a line that's at fault and before the folder is touched, if it has:
+
+- two routines with one name, or a repeated parameter
+- a `do` with an unknown routine, an empty value or the wrong number of values
+- a `{name}` in a routine that has no such parameter
+- a routine that uses itself, directly or through others
+- two different undos for one action
+- pictures that would take more than 100,000 lines of routines to write out, counting `do` and
+  `undo` lines and each use, or a value of more than 1,000 bytes
+
+The first four count even in a routine that no picture uses.
+
 ## The stand-in app
 
 [demo/app.json](demo/app.json) uses every field. Those in bold are required.
@@ -119,6 +175,9 @@ The proofs take the browser at its word, and are about the manual as it was read
 | The next move that's chosen is to start over only if the session is lost, an action in its way has no undo or one that has failed, or the recipe's `back` would come after an undo. In a second taking no action has an undo, and a session that has used one counts as lost. | The tour's order, which keeps such moves rare |
 | A picture is of a screen that five looks in a row found loaded and the same. The four pauses between them add up to at least `--settle`. | That a pause really sleeps for its time |
 | In a round of takings, no place in the tour is handed to two sessions. | That the tour has each picture once, and that up to `--sessions` sessions work at once |
+| A picture's `do` comes to exactly its routine's actions and undos, in order, through any depth of routines, with each value in its parameter's place. Each action comes with the line of a routine where it was typed, if there is one. | Reading the routines' lines, refusing mistakes and keeping to the limits, and putting the actions and their lines into the picture's recipe |
+| Declaring a routine's undo is refused exactly when the action has a different one. Otherwise the action then has that undo, and no other undo changes. | That each undo that's written out gets declared |
+| Going by the lines kept with each recipe, a line is listed to fix exactly when a picture got a broken step's failed action from it. It's listed once, in order of line number, with the number of those pictures. | Printing the `fix` lines |
 | No broken step or bad undo is listed twice. | Deciding that a step is broken, and sorting and printing the report |
 | Nothing is saved until the sessions have finished. A picture beneath a step that they list as broken is never written, and no file is removed. | That a second run waits for the first |
 | No two pictures have the same name, and each is saved only with the image that's filed under its name. | That different names are different files. They aren't if you link one to another |
@@ -129,9 +188,10 @@ the run panics.
 
 Also only tested: reading the two files, the drawing, the exit codes, and that a run ends and takes
 the pictures that it can. The worker alone, and the whole command, are compared with plain models
-on generated manuals and faults. Settling is tried on screens that change with the clock. Simulations
-lose and delay calls, race sessions and runs, and fail the disk and the power. A script runs two
-hundred pictures through the built program.
+on generated manuals and faults, and so are the recipes, undos and lines to fix of generated manuals
+with routines. Settling is tried on screens that change with the clock. Simulations lose and delay
+calls, race sessions and runs, and fail the disk and the power. Scripts run two hundred pictures
+through the built program, and routines at and far past their limits.
 
 Neither proved nor tested, since `retake` can't see them: a screen that changes and changes back
 between two looks, one that moves again after a rest longer than `--settle`, and, without

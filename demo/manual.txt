@@ -1,44 +1,50 @@
 # The screenshots of the Ledgerly manual.
 
-undo click Invoices -> back
-undo click New invoice -> back
 undo click Reports -> back
-undo click Settings -> back
-undo click Profile -> back
-undo click Team -> back
-undo fill Customer = Hopper & Co -> fill Customer =
+
+routine open: label
+  click {label}
+  undo click {label} -> back
+
+routine invoice-form
+  do open: Invoices
+  do open: New invoice
+
+routine invoice-for: customer
+  do invoice-form
+  fill Customer = {customer}
+  undo fill Customer = {customer} -> fill Customer =
+
+routine settings: page
+  do open: Settings
+  do open: {page}
+
+routine team
+  do settings: Team
 
 picture dashboard
 
 picture invoice-form
-  click Invoices
-  click New invoice
+  do invoice-form
 
 picture invoice-customer
-  click Invoices
-  click New invoice
-  fill Customer = Hopper & Co
+  do invoice-for: Hopper & Co
 
 # Sending an invoice can't be undone.
 picture invoice-sent
-  click Invoices
-  click New invoice
-  fill Customer = Hopper & Co
+  do invoice-for: Hopper & Co
   click Send
 
 picture reports
   click Reports
 
 picture profile
-  click Settings
-  click Profile
+  do settings: Profile
 
 picture team
-  click Settings
-  click Team
+  do team
 
 picture team-invited
-  click Settings
-  click Team
+  do team
   fill E-mail = grace@example.com
   click Invite

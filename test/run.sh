@@ -22,6 +22,7 @@ new        profile
 kept       team
 kept       team-invited
 broken     click Settings > click Team: 'Settings' has no button 'Team' (2 pictures beneath it)
+fix        $demo/manual.txt:23 in team (2 pictures)
 1 new, 5 unchanged, 2 kept, 1 broken step
 END
 grep -q "About you" shots/profile.svg
