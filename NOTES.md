@@ -1,11 +1,11 @@
 # Notes
 
 ## Open questions
-- Should there be a limit on a written-out label, field or text? The ticket gives none, so there's
-  none. A line that repeats a 1,000-byte value a thousand times, used 100,000 times, is within the
-  limits, and would need 100 GB.
-- Should the three old messages that list the kinds of line mention `routine` and `do`? They're
-  unchanged, since a manual without routines has to answer as it did.
+- Should an action that times out, crashes its session or leaves a screen that won't settle be tried
+  again on the spot? The ticket says so of any action that fails, but rule 3 says that such a
+  session is reset first, and the action may have taken effect, so doing it again could break
+  the first rule too. The rules win. Only an action that the app refuses, as when its button is
+  gone, keeps its session. The others still cost a sign-up each.
 
 ## Rules that must always hold
 1. A picture shows my recipe and nothing else: it's taken only when the session's actions, less
@@ -24,6 +24,9 @@
     and so the same pictures.
 11. Each `fix` line points at where a failed action was typed, and no such line of a routine is
     missed or listed twice.
+12. A step is only called broken once it has failed in a session that has undone nothing since its
+    reset.
+13. A run in which no action fails does just what it did before actions were tried on the spot.
 
 ## Other rules
 - A routine may be empty. Like a picture, it ends at the next line that isn't indented.
@@ -31,7 +34,9 @@
   unindented `undo` lines for one action are refused even if they agree.
 - A routine that no picture uses declares no undo, and counts toward neither limit.
 - The limit of 1,000 bytes is on each value of a `do` once it's filled in, even in a picture's own
-  line. It isn't on a label, a field or a text.
+  line. A written-out label, field or text has no limit.
+- A message that lists the kinds of line names `routine` and `do` only where they're allowed, so
+  the one for a mistake inside an `undo` doesn't offer `do`.
 - A manual with too many lines is refused at the picture's `do` that passes the limit, one with too
   long a value at the `do` that gives it, and one with two different undos at a routine's `undo`.
 - A declared undo is trusted if it brings back the very screen that was there before.
@@ -41,9 +46,13 @@
   that's beneath a broken step by then isn't taken again.
 - A step is an action together with all those that lead up to it, so one action that fails in two
   branches is two broken steps.
-- A step is broken once it has failed three times on the way to one taking of a picture. The second
-  and third tries start from a fresh account. Failures in different sessions don't add up, so a
-  button that crashes just three times is broken with one session, and may pass with four.
+- A step is broken once it has failed three times on the way to one taking of a picture, in any mix
+  of ways, and is reported with the last. Failures in different sessions don't add up, so a button
+  that crashes just three times is broken with one session, and may pass with four.
+- A recipe's action that the app refuses is tried again at once, in the same session. If it's
+  broken, the session goes on from just before it, as it would after taking a picture there.
+- If the session has undone something since its reset, it starts over after a refusal too, and that
+  counts as the first of the three failures. It also starts over after any failure of an undo.
 - A step that breaks late, even in a second taking, keeps every old picture beneath it, including
   those that had been retaken already.
 - Every screen on the way has to settle, and not only those that are pictured.
