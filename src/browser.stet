@@ -7,7 +7,8 @@ pub data SessionId { seat: Size, generation: Int }
 
 pub data Frame { image: Text, is_loading: Bool }
 
-// Callers set their own deadlines. A session is `gone` if it has crashed or been replaced.
+// Callers set their own deadlines. A session is `gone` if it has crashed or been replaced. An
+// action that's `refused` has changed nothing.
 pub port Browser {
   reset(id: SessionId) within forever -> ready
   act(id: SessionId, action: Action) within forever -> done | refused(reason: Text) | gone

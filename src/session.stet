@@ -30,7 +30,7 @@ type Trail { actions: List<Action>, screens: List<Text>, undone: Set<Action> = S
   claim @screens.size == @actions.size + 1
 
 // The trail is none while the session is lost. Each method takes it out before it calls the
-// browser, and only puts it back once all has gone well, so any trouble leaves the session lost.
+// browser, and only puts it back once it knows what came of that, so other trouble leaves it lost.
 pub type Session { pub readonly id: SessionId, patience: Patience, trail: Trail? = none }
 
 // A session is lost until its first reset.
@@ -89,6 +89,8 @@ pub fn Session.reset(edit self) {
 // The session is then lost, so nothing more is done in it until it has been reset.
 pub fn Session.abandon(edit self) { @trail = none }
 
+// An action that's refused leaves the session where it was. After any other trouble it may have
+// taken effect, or may yet, so the session is lost.
 pub fn Session.perform(edit self, action: Action) {
   proved require @actions() is not none
   proved require if action is :back { not @has_undone() }
@@ -97,7 +99,10 @@ pub fn Session.perform(edit self, action: Action) {
   claim if succeeds { identical(@undone(), (old self).undone()) }
   claim before Browser.act(id, sent) { id == old @id and sent == action }
   claim Browser.act.calls.size == 1
-  claim if fails { @actions() is none }
+  claim if fails {
+    if Browser.act returned :refused(_) { identical(self, old self) } else { @actions() is none }
+  }
+
   claim if succeeds {
     Browser.act returned :done
       and (old self).actions() is some(earlier)
@@ -113,7 +118,11 @@ pub fn Session.perform(edit self, action: Action) {
   claim before settled_screen(_, _) { Browser.act returned :done }
 
   trail = @trail.take() else panic("a lost session has to be reset first")
-  send(@id, action, @patience.timeout)
+  send(@id, action, @patience.timeout) catch trouble {
+    if trouble is :refused(_) { @trail = trail }
+    fail trouble
+  }
+
   screen = settled_screen(@id, @patience)
   @trail = Trail { ..trail, actions: trail.actions + [action], screens: trail.screens + [screen] }
 }

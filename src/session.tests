@@ -48,7 +48,18 @@ test "a picture waits for its screen to load and to stop moving" {
   expect session_after("a").take_picture(clicks("a")) == "<a>"
 }
 
-test "any trouble with an action or an undo leaves the session lost until it's reset" {
+test "an action that's refused leaves the session where it was" {
+  Browser.faults["ab"] = [Fault.refuse]
+  var session = session_after("a")
+  expect session.perform(:click("b")) fails :refused("no such button")
+  expect session.take_picture(clicks("a")) == "<a>"
+
+  session.perform(:click("b"))
+  expect session.take_picture(clicks("ab")) == "<ab>"
+  expect Browser.log == "!abb"
+}
+
+test "any other trouble with an action, and any with an undo, loses the session until it's reset" {
   (fault, expected) = each(
     (Fault.refuse, Trouble.refused("no such button")),
     (Fault.hang, Trouble.timed_out),
@@ -60,7 +71,7 @@ test "any trouble with an action or an undo leaves the session lost until it's r
   Browser.undo_faults["a"] = fault
 
   var session = session_after("a")
-  if each(true, false) {
+  if fault is not :refuse and each(true, false) {
     expect session.perform(:click("b")) fails trouble and trouble == expected
   } else {
     expect session.undo(:back) fails trouble and trouble == expected

@@ -7,8 +7,8 @@ import ./session { Patience, Session, Trouble }
 import ./shares { Shares }
 import ./tree { Tree }
 
-// A step is broken once it has failed this often on the way to one picture. Every failure loses
-// the session, so each later try starts from a fresh account.
+// A step is broken once it has failed this often on the way to one picture. The next try is on
+// the spot, unless the session is lost or has undone something.
 const max_tries = 3
 
 shared port Found = Findings {
@@ -126,6 +126,8 @@ fn retake(edit session: Session, picture: Picture, undos: Undos, round: Round) {
       }
       :reset => session.reset() catch trouble { count_failure(edit failures, [], trouble) }
       :perform(index) => session.perform(picture.recipe[index]) catch trouble {
+        // An undo may be to blame, so the other tries are from a fresh account.
+        if session.has_undone() { session.abandon() }
         count_failure(edit failures, picture.recipe[..index + 1], trouble)
       }
       :undo(action, by) => session.undo(by) catch trouble {

@@ -44,22 +44,72 @@ test "a session starts over for a recipe's `back`, but only where it would follo
   expect Browser.log == log
 }
 
-test "after two failures, a session is rebuilt and the picture is still taken" {
+test "after two failures, the picture is still taken" {
   fault = each(Fault.all)
   Browser.faults["ac"] = [fault, fault]
   book = manual_of(["ab", "acd"], undoable: "abcd")
   findings = retake_all(book, 1, patience)
   expect images(book, findings) == "<ab> <acd>" and findings.broken.is_empty()
-  expect Browser.log == "!ab<c!ac!acd"
+  expect Browser.log == if fault is :refuse { "!ab<c!accd" } else { "!ab<c!ac!acd" }
 }
 
 test "a broken step is tried three times, listed once, and blocks only what's beneath it" {
-  Browser.faults["ab"] = always_fault(each(Fault.all))
+  fault = each(Fault.all)
+  Browser.faults["ab"] = always_fault(fault)
   book = manual_of(["a", "ab", "abc", "abd", "ac", "b"], undoable: "abcd")
   findings = retake_all(book, 1, patience)
   expect images(book, findings) == "<a> kept kept kept <ac> <b>"
   expect findings.broken.map(step => step.path) == [clicks("ab")]
-  expect Browser.log == "!ab!ab!ab!ac<<b"
+  expect Browser.log == if fault is :refuse { "!abbbc<<b" } else { "!ab!ab!ab!ac<<b" }
+}
+
+test "after a refused step, a session moves on as it would after a picture just before it" {
+  (book, log) = each(
+    (manual_of(["x", "y", "a"]), "!xxxyyya"),
+    (manual_of(["ax", "ab"]), "!axxxb"),
+    (manual_of(["ax", "b"]), "!axxx!b"),
+    (manual_of(["ax", "by"], undoable: "a"), "!axxx<by!byy"),
+    (manual_of(["ax", "a<"]), "!axxx<"),
+    (manual_of(["ax", "b<"], undoable: "a"), "!axxx!b<"),
+  )
+  for letters in ["x", "y", "ax", "by"] { Browser.faults[letters] = always_fault(:refuse) }
+  expect retake_all(book, 1, patience).failed_undos.is_empty()
+  expect Browser.log == log
+}
+
+test "a refusal after an undo is the first of three, and the others are in one fresh account" {
+  Browser.faults["ac"] = always_fault(:refuse)
+  book = manual_of(["ab", "ac", "ad"], undoable: "b")
+  expect images(book, retake_all(book, 1, patience)) == "<ab> kept <ad>"
+  expect Browser.log == "!ab<c!accd"
+}
+
+test "a step that's only refused after an undo isn't broken" {
+  Browser.leaks.add("a")
+  Browser.faults["B"] = always_fault(:refuse)
+  book = manual_of(["a", "b"], undoable: "a")
+  expect images(book, retake_all(book, 1, patience)) == "<a> <b>"
+  expect Browser.log == "!a<b!b"
+}
+
+test "failures of all kinds add up, and only a refusal keeps the session" {
+  (faults, log, trouble) = each(
+    ([Fault.refuse, Fault.hang, Fault.refuse], "!abb!abc", Trouble.refused("no such button")),
+    ([Fault.crash, Fault.refuse, Fault.flicker], "!ab!abb!ac", Trouble.unsettled),
+  )
+  Browser.faults["ab"] = faults.map(fault => some(fault))
+  findings = retake_all(manual_of(["ab", "ac"]), 1, patience)
+  expect findings.broken == [BrokenStep { path: clicks("ab"), trouble }]
+  expect Browser.log == log
+}
+
+test "sessions that run into refused steps at the same time each sign up once" {
+  recipes = List.filled_by(10, number => "a{number.zero_pad(2)}")
+  for letters in recipes { Browser.faults[letters] = always_fault(:refuse) }
+  book = manual_of(recipes.map(letters => letters[..]))
+  findings = simulate(only: [], () => retake_all(book, 3, patience))
+  expect findings.broken.size == 10
+  expect Browser.log.count("!") == Browser.seats_used() and Browser.seats_used() > 1
 }
 
 test "failures of different steps don't add up" {
@@ -188,14 +238,14 @@ test "a first taking that had to start over isn't taken again" {
   expect Browser.log == "!a<b!b"
 }
 
-test "after two failures in a second taking, a session is rebuilt and the picture is still taken" {
+test "after two failures in a second taking, the picture is still taken" {
   fault = each(Fault.all)
   Browser.leaks.add("a")
   Browser.faults["b"] = [fault, fault]
   book = manual_of(["a", "b"], undoable: "ab")
   findings = retake_all(book, 1, patience, check_undos: true)
   expect images(book, findings) == "<a> <b>" and spoiled(book, findings) == ["b by a"]
-  expect Browser.log == "!a<b" + "!b!b!b"
+  expect Browser.log == "!a<b" + if fault is :refuse { "!bbb" } else { "!b!b!b" }
 }
 
 test "a step that breaks in a second taking blocks all that's beneath it, and none is spoiled" {
@@ -208,7 +258,7 @@ test "a step that breaks in a second taking blocks all that's beneath it, and no
   expect images(book, findings) == "kept kept kept kept <b>"
   expect findings.broken.map(step => step.path) == [clicks("a")]
   expect spoiled(book, findings) == ["b by abcd"]
-  expect Browser.log == "!aa<b<c<d<<b" + "!ab!a!a!a!b"
+  expect Browser.log == "!aa<b<c<d<<b" + if fault is :refuse { "!ab!aaab" } else { "!ab!a!a!a!b" }
 }
 
 test "second takings are shared among the same sessions, which work at the same time" {
