@@ -1,7 +1,7 @@
 // Compares every call that a lone session makes with a plain model of how it moves.
 import ./browser { Browser }
-import ./fake_browser { FakeBrowser, patience }
-import ./samples { Button, Recipes, generated_manual }
+import ./fake_browser { FakeBrowser, Fault, patience }
+import ./samples { Button, Recipes, clicks, generated_manual }
 import ./tree { Tree }
 import ./worker
 
@@ -10,6 +10,8 @@ with Browser = FakeBrowser.new()
 // Actions are letters, and the log is spelled like the fake browser's.
 data Walker {
   undoable: Text,
+  faults: Map<Text, List<Fault?>>,  // for each try of a step in turn
+  broken: List<Text> = [],
   at: Text = "",
   is_lost: Bool = true,
   has_undone: Bool = false,
@@ -35,26 +37,51 @@ fn Walker.turn_toward(edit self, recipe: Str) {
   }
 }
 
-fn Walker.go_to(edit self, recipe: Str) {
-  @turn_toward(recipe)
-  @log += recipe[@at.size..]
-  @at = recipe
+fn Walker.next_fault(edit self, step: Str) -> Fault? {
+  edit faults = @faults.get(step) else return none
+  if faults.is_empty() { none } else { faults.remove(0) }
 }
 
-fn expected_log(tour: [Text], undoable: Str, check_undos: Bool) -> Text {
-  var walker = Walker { undoable }, after_undos = List<Text>()
+// Returns false if the picture is beneath a broken step.
+fn Walker.go_to(edit self, recipe: Str) -> Bool {
+  if @broken.any(step => recipe.starts_with(step)) { return false }
+
+  var failed = List<Text>()
+  @turn_toward(recipe)
+  while @at != recipe {
+    step = recipe[..@at.size + 1]
+    @log += step.last_bytes(1)
+    fault = @next_fault(step) else {
+      @at = step
+      continue
+    }
+
+    @is_lost = fault is not :refuse or @has_undone
+    failed.push(step)
+    if failed.count(other => other == step) == 3 {
+      @broken.push(step)
+      return false
+    }
+
+    if @is_lost { @start_over() }
+  }
+
+  true
+}
+
+fn walk(tour: [Text], take start: Walker, check_undos: Bool) -> Walker {
+  var walker = start, after_undos = List<Text>()
   for recipe in tour {
-    walker.go_to(recipe)
-    if walker.has_undone { after_undos.push(recipe) }
+    if walker.go_to(recipe) and walker.has_undone { after_undos.push(recipe) }
   }
 
   if check_undos {
     walker.undoable = ""
     if walker.has_undone { walker.is_lost = true }
-    for recipe in after_undos { walker.go_to(recipe) }
+    for recipe in after_undos { _ = walker.go_to(recipe) }
   }
 
-  walker.log
+  walker
 }
 
 fn spelled(buttons: [Button]) -> Text { buttons.map(button => "{button.name}").join("") }
@@ -66,8 +93,10 @@ fn expect_modeled_calls(recipes: Recipes, undoable: [Button], check_undos: Bool)
     .tour(book.undos)
     .map(picture => spelled(recipes[picture.name.to_int() else panic("it's named by position")]))
 
-  _ = worker.retake_all(book, 1, patience, check_undos)
-  expect Browser.log == expected_log(tour, spelled(undoable), check_undos)
+  expected = walk(tour, Walker { undoable: spelled(undoable), faults: Browser.faults }, check_undos)
+  findings = worker.retake_all(book, 1, patience, check_undos)
+  expect Browser.log == expected.log
+  expect findings.broken.map(step => step.path) == expected.broken.map(step => clicks(step))
 }
 
 test "if no action fails, a session makes just the calls that the model does" (
@@ -75,5 +104,27 @@ test "if no action fails, a session makes just the calls that the model does" (
   undoable: List<Button>,
   check_undos: Bool,
 ) {
+  expect_modeled_calls(recipes, undoable, check_undos)
+}
+
+// Half of the failures are refusals, so that three in a row aren't rare.
+type Try = works | refused | fails_by(Fault)
+type Tries = List<Try> where it.size <= 6
+
+test "whatever fails, a session makes just the calls that the model does" (
+  recipes: Recipes,
+  undoable: List<Button>,
+  check_undos: Bool,
+  tries: [Tries; 12],
+) {
+  steps = ["a", "b", "c", "aa", "ab", "ac", "ba", "bb", "bc", "ca", "cb", "cc"]
+  for index, step in steps {
+    Browser.faults[step] = tries[index].map(outcome => match outcome {
+      :works => none
+      :refused => some(Fault.refuse)
+      :fails_by(fault) => some(fault)
+    })
+  }
+
   expect_modeled_calls(recipes, undoable, check_undos)
 }
