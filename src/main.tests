@@ -608,6 +608,261 @@ test "a mistake in a routine is refused before the folder is touched" with scena
   })
 }
 
+// Runs one session on a manual and an app's screens, and also returns how often it signed up.
+fn run_alone(manual: Str, screens: Str, options: Str = "") -> (CommandResult, Int) {
+  write_file("manual.txt", manual)
+  write_file(
+    "app",
+    `{"name": "Acme", "start": "home", "values": {"unread": "3"}, "screens": ` + screens + "}",
+  )
+  earlier = Browser.reset.calls.size
+  result = run_command("manual.txt app shots -j 1 --settle 4ms {options}".trim())
+  (result, Browser.reset.calls.size - earlier)
+}
+
+test "a `back`, a `fill` and a `click` that fail cost no sign-up" with scenarios {
+  manual = `
+    picture nowhere
+      back
+    picture phone
+      click Settings
+      fill Phone = 555
+    picture saved
+      click Settings
+      click Save
+    picture named
+      click Settings
+      fill Name = Ada
+    `
+  screens = `
+    {
+      "home": {"title": "Home", "buttons": [{"label": "Settings", "opens": "settings"}]},
+      "settings": {"title": "Settings", "fields": ["Name"], "buttons": [{"label": "Apply"}]}
+    }
+    `
+  with_tool(() => {
+    (result, sign_ups) = run_alone(manual, screens)
+    expect result == printed(1, [
+      "missing    nowhere",
+      "missing    phone",
+      "missing    saved",
+      "new        named",
+      "broken     back: there's no screen to go back to (1 picture beneath it)",
+      "broken     click Settings > click Save: 'Settings' has no button 'Save' (1 picture beneath it)",
+      "broken     click Settings > fill Phone = 555: 'Settings' has no field 'Phone' (1 picture beneath it)",
+      "1 new, 0 unchanged, 3 missing, 3 broken steps",
+    ])
+    expect sign_ups == 1
+  })
+}
+
+test "a button that's renamed on each page costs one sign-up for each, and not three"
+    with scenarios {
+  manual = `
+    routine open: label
+      click {label}
+      undo click {label} -> back
+
+    routine saved: page
+      do open: {page}
+      click Save
+
+    picture home
+    picture plans-saved
+      do saved: Plans
+    picture cards-saved
+      do saved: Cards
+    picture roles-saved
+      do saved: Roles
+    `
+  form = `"text": ["{saved}"], "buttons": [{"label": "Save", "sets": {"saved": "Saved."}}]`
+  screens = `
+    {
+      "home": {
+        "title": "Home",
+        "buttons": [
+          {"label": "Plans", "opens": "plans"},
+          {"label": "Cards", "opens": "cards"},
+          {"label": "Roles", "opens": "roles"}
+        ]
+      },
+      "plans": {"title": "Plans", FORM},
+      "cards": {"title": "Cards", FORM},
+      "roles": {"title": "Roles", FORM}
+    }
+    `.replace("FORM", form)
+  with_tool(() => {
+    expect run_alone(manual, screens).0 == printed(0, [
+      "new        home",
+      "new        plans-saved",
+      "new        cards-saved",
+      "new        roles-saved",
+      "4 new, 0 unchanged, 0 broken steps",
+    ])
+
+    (result, sign_ups) = run_alone(manual, screens.replace(`"Save"`, `"Apply"`))
+    expect result == printed(1, [
+      "unchanged  home",
+      "kept       plans-saved",
+      "kept       cards-saved",
+      "kept       roles-saved",
+      "broken     click Cards > click Save: 'Cards' has no button 'Save' (1 picture beneath it)",
+      "broken     click Plans > click Save: 'Plans' has no button 'Save' (1 picture beneath it)",
+      "broken     click Roles > click Save: 'Roles' has no button 'Save' (1 picture beneath it)",
+      "fix        manual.txt:7 in saved (3 pictures)",
+      "0 new, 1 unchanged, 3 kept, 3 broken steps",
+    ])
+    expect sign_ups == 3
+  })
+}
+
+test "with Save and Send gone, a run signs up once, or twice if it undid Help first"
+    with scenarios {
+  (has_help, expected_sign_ups) = each((false, 1), (true, 2))
+  help = if has_help { "undo click Help -> back\npicture help\n  click Help\n" } else { "" }
+  manual =
+    help + "picture saved\n  click Save\npicture sent\n  click Send\npicture about\n  click About"
+  screens = `
+    {
+      "home": {
+        "title": "Home",
+        "buttons": [{"label": "Help", "opens": "help"}, {"label": "About", "opens": "about"}]
+      },
+      "help": {"title": "Help"},
+      "about": {"title": "About"}
+    }
+    `
+  lines: List<Str> = [
+    "new        help",
+    "missing    saved",
+    "missing    sent",
+    "new        about",
+    "broken     click Save: 'Home' has no button 'Save' (1 picture beneath it)",
+    "broken     click Send: 'Home' has no button 'Send' (1 picture beneath it)",
+    if has_help {
+      "2 new, 0 unchanged, 2 missing, 2 broken steps"
+    } else {
+      "1 new, 0 unchanged, 2 missing, 2 broken steps"
+    },
+  ]
+  with_tool(() => {
+    expect run_alone(manual, screens)
+      == (printed(1, if has_help { lines } else { lines[1..] }), expected_sign_ups)
+  })
+}
+
+test "a step that fails only because of an undo isn't called broken" with scenarios {
+  manual = `
+    undo click Edit -> click Cancel
+    picture editor
+      click Edit
+    picture export
+      click Reports
+      click Export
+    `
+  screens = `
+    {
+      "home": {
+        "title": "Home",
+        "buttons": [{"label": "Edit", "opens": "editor"}, {"label": "Reports", "opens": "reports"}]
+      },
+      "draft": {
+        "title": "Home",
+        "buttons": [{"label": "Edit", "opens": "editor"}, {"label": "Reports", "opens": "locked"}]
+      },
+      "editor": {"title": "Editor", "buttons": [{"label": "Cancel", "opens": "draft"}]},
+      "reports": {"title": "Reports", "buttons": [{"label": "Export", "opens": "export"}]},
+      "locked": {"title": "Reports are locked"},
+      "export": {"title": "Export"}
+    }
+    `
+  report = ["new        editor", "new        export", "2 new, 0 unchanged, 0 broken steps"]
+  with_tool(() => { expect run_alone(manual, screens) == (printed(0, report), 2) })
+}
+
+test "an undo after a broken step is checked like any other" with scenarios {
+  manual = `
+    undo click Inbox -> back
+    picture archived
+      click Inbox
+      click Archive
+    picture status
+      click Status
+    `
+  screens = `
+    {
+      "home": {
+        "title": "Home",
+        "buttons": [
+          {"label": "Inbox", "opens": "inbox", "sets": {"unread": "0"}},
+          {"label": "Status", "opens": "status"}
+        ]
+      },
+      "inbox": {"title": "Inbox"},
+      "status": {"title": "Status", "text": ["Unread {unread}"]}
+    }
+    `
+  with_tool(() => {
+    expect run_alone(manual, screens, "--check-undos").0 == printed(1, [
+      "missing    archived",
+      "new        status",
+      "broken     click Inbox > click Archive: 'Inbox' has no button 'Archive' (1 picture beneath it)",
+      "spoiled    status: after undoing click Inbox",
+      "1 new, 0 unchanged, 1 missing, 1 broken step, 1 spoiled",
+    ])
+    expect picture("status").contains("Unread 3")
+  })
+}
+
+test "an undo that fails after a broken step is reported, and its session starts over"
+    with scenarios {
+  manual = `
+    undo click Wizard -> click Close
+    picture finished
+      click Wizard
+      click Finish
+    picture about
+      click About
+    `
+  screens = `
+    {
+      "home": {
+        "title": "Home",
+        "buttons": [{"label": "Wizard", "opens": "wizard"}, {"label": "About", "opens": "about"}]
+      },
+      "wizard": {"title": "Wizard"},
+      "about": {"title": "About"}
+    }
+    `
+  with_tool(() => {
+    (result, sign_ups) = run_alone(manual, screens)
+    expect result == printed(1, [
+      "missing    finished",
+      "new        about",
+      "broken     click Wizard > click Finish: 'Wizard' has no button 'Finish' (1 picture beneath it)",
+      "bad undo   click Wizard -> click Close: 'Wizard' has no button 'Close'",
+      "1 new, 0 unchanged, 1 missing, 1 broken step",
+    ])
+    expect sign_ups == 2
+  })
+}
+
+test "a click that took effect before it hung isn't repeated on the screen that it opened"
+    with scenarios {
+  screens = `
+    {
+      "home": {"title": "Home", "buttons": [{"label": "Next", "opens": "second", "hangs": 1}]},
+      "second": {"title": "Second", "buttons": [{"label": "Next", "opens": "third"}]},
+      "third": {"title": "Third"}
+    }
+    `
+  with_tool(() => {
+    expect run_alone("picture second\n  click Next", screens)
+      == (printed(0, ["new        second", "1 new, 0 unchanged, 0 broken steps"]), 2)
+    expect picture("second").contains(">Second</text>")
+  })
+}
+
 // Runs a command that takes every picture, and returns how long it took in whole seconds.
 fn seconds_with(options: Str) -> Int {
   start = Clock.monotonic()
