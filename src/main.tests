@@ -608,6 +608,26 @@ test "a mistake in a routine is refused before the folder is touched" with scena
   })
 }
 
+test "a message that lists the kinds of line offers routines and `do` just where they're allowed"
+    with scenarios {
+  actions = "expected 'click LABEL', 'fill FIELD = TEXT'"
+  (text, message) = each(
+    (
+      "rootine a",
+      "1: expected 'picture NAME', 'routine NAME', 'undo ACTION -> ACTION', or an indented action or 'do'",
+    ),
+    ("  do a", "1: an indented action or 'do' has to follow a 'picture' or 'routine' line"),
+    ("picture a\n  doo b", "2: {actions}, 'back' or 'do NAME'"),
+    ("routine a\n  doo b", "2: {actions}, 'back' or 'do NAME'"),
+    ("undo click A -> do b", "1: {actions} or 'back'"),
+    ("routine a\n  undo do b -> back", "2: {actions} or 'back'"),
+  )
+  with_tool(() => {
+    write_file("manual", text)
+    expect run_command(command) == refusal("manual:{message}")
+  })
+}
+
 // Runs one session on a manual and an app's screens, and also returns how often it signed up.
 fn run_alone(manual: Str, screens: Str, options: Str = "") -> (CommandResult, Int) {
   write_file("manual.txt", manual)

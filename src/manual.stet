@@ -40,9 +40,10 @@ pub type Undos = Map<Action, Action>
 pub data Manual { pictures: List<Picture> = [], undos: Undos = Map() }
 
 pub table Problem    | message: Str {
-  unknown_line       | "expected 'picture NAME', 'undo ACTION -> ACTION' or an indented action"
+  unknown_line       | "expected 'picture NAME', 'routine NAME', 'undo ACTION -> ACTION', or an indented action or 'do'"
+  unknown_step       | "expected 'click LABEL', 'fill FIELD = TEXT', 'back' or 'do NAME'"
   unknown_action     | "expected 'click LABEL', 'fill FIELD = TEXT' or 'back'"
-  stray_action       | "an indented action has to follow a 'picture' line"
+  stray_action       | "an indented action or 'do' has to follow a 'picture' or 'routine' line"
   bad_name           | "a picture's name is made of a to z, 0 to 9, - and _"
   repeated_name      | "another picture has this name"
   bad_undo           | "expected 'undo ACTION -> ACTION', with one arrow"
@@ -181,7 +182,8 @@ fn parse_line(line: Str, is_in_routine: Bool) -> Line {
   if line.starts_with(" ") or line.starts_with("\t") {
     if is_in_routine { return :routine_step(parse_step(line)) }
     (word, rest) = first_word(line)
-    return if word == "do" { :call(parse_call(rest)) } else { :act(action_of(word, rest)) }
+    if word == "do" { return :call(parse_call(rest)) }
+    return :act(action_of(word, rest) else fail Problem.unknown_step)
   }
 
   match first_word(line) {
@@ -216,7 +218,7 @@ fn parse_step(line: Str) -> Step {
       (action, by) = parse_undo(pair)
       :undo(action, by)
     }
-    (word, rest) => :act(action_of(word, rest))
+    (word, rest) => :act(action_of(word, rest) else fail Problem.unknown_step)
   }
 }
 
@@ -232,19 +234,20 @@ fn parse_call(text: Str) -> Call {
   Call { name, values }
 }
 
+// Reads one side of an undo, which can't be a `do`.
 fn parse_action(text: Str) -> Action {
   (word, rest) = first_word(text)
-  action_of(word, rest)
+  action_of(word, rest) else fail Problem.unknown_action
 }
 
 // It reads most lines of a manual, where a call for each has a measurable cost.
-inline fn action_of(word: Str, operands: Str) -> Action {
+inline fn action_of(word: Str, operands: Str) -> Action? {
   match (word, operands) {
     ("back", "") => :back
     ("click", label) if not label.is_empty() => :click(label)
     ("fill", rest) if rest.cut('=') is (field, some(value)) and not field.is_blank() =>
       :fill(field.trim(), value.trim())
-    else => fail Problem.unknown_action
+    else => none
   }
 }
 

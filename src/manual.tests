@@ -38,11 +38,11 @@ fn mistake_in(text: Str) -> (Int, Problem)? {
 test mistake_in {
   ""                                        => none
   "click Settings"                          => (1, :unknown_line)
-  "picture a\n  clack Settings"             => (2, :unknown_action)
-  "picture a\n  click"                      => (2, :unknown_action)
-  "picture a\n  fill Name"                  => (2, :unknown_action)
-  "picture a\n  fill = Ada"                 => (2, :unknown_action)
-  "picture a\n  back twice"                 => (2, :unknown_action)
+  "picture a\n  clack Settings"             => (2, :unknown_step)
+  "picture a\n  click"                      => (2, :unknown_step)
+  "picture a\n  fill Name"                  => (2, :unknown_step)
+  "picture a\n  fill = Ada"                 => (2, :unknown_step)
+  "picture a\n  back twice"                 => (2, :unknown_step)
   "  back"                                  => (1, :stray_action)
   "picture a\nundo click A -> back\n  back" => (3, :stray_action)
   "picture"                                 => (1, :bad_name)
@@ -50,6 +50,7 @@ test mistake_in {
   "picture a.b"                             => (1, :bad_name)
   "picture ../home"                         => (1, :bad_name)
   "picture a\n\npicture a"                  => (3, :repeated_name)
+  "undo click A -> clack B"                 => (1, :unknown_action)
   "undo click A"                            => (1, :bad_undo)
   "undo click A -> B -> back"               => (1, :bad_undo)
   "undo click A -> back\nundo click A -> click Close" => (2, :repeated_undo)
