@@ -77,8 +77,10 @@ pub fn App.screen_of(self, account: Account) -> read Screen {
 // A value that was never set is empty.
 pub fn Account.value(self, name: Str) -> Str { @values.get(name) else "" }
 
-// An action that's refused changes nothing.
 pub fn Account.apply(edit self, app: App, action: Action) {
+  // An action that's refused changes nothing.
+  claim if fails { identical(self, old self) }
+
   screen = app.screen_of(self)
   match action {
     :click(label) => {

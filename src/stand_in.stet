@@ -35,6 +35,9 @@ fn Seats.reset(edit self, id: SessionId, now: MonotonicTime) -> Duration {
 }
 
 fn Seats.act(edit self, id: SessionId, action: Action, now: MonotonicTime) -> Answer {
+  // A session goes on after a refusal, so that can't leave a trace in any account.
+  claim if result is :refused(_) { identical(self, old self) }
+
   edit seat = @by_number.get(id.seat) else return :gone
   if seat.generation != id.generation { return :gone }
   edit account = seat.account else return :gone

@@ -1,5 +1,6 @@
 // Takes a manual's pictures, with several sessions that each move from one recipe to the next.
 import tasks
+import ./browser { Browser }
 import ./findings { BrokenStep, FailedUndo, Findings, Suspect }
 import ./manual { Action, Manual, Picture, Undos }
 import ./route
@@ -115,6 +116,10 @@ fn retake(edit session: Session, picture: Picture, undos: Undos, round: Round) {
   while not Found.is_blocked(picture) {
     invariant if round is :second { not session.has_undone() }
 
+    // Once anything has failed, the session has undone nothing and has nothing to undo.
+    invariant failures.all(count => count == 0)
+      or (not session.has_undone() and picture.recipe.starts_with(session.actions() else []))
+
     match route.next_move(session.actions(), session.has_undone(), picture.recipe, trusted) {
       :take_picture => {
         image = session.take_picture(picture.recipe)
@@ -124,16 +129,53 @@ fn retake(edit session: Session, picture: Picture, undos: Undos, round: Round) {
 
         return Found.add_image(picture.name, image)
       }
-      :reset => session.reset() catch trouble { count_failure(edit failures, [], trouble) }
-      :perform(index) => session.perform(picture.recipe[index]) catch trouble {
-        // An undo may be to blame, so the other tries are from a fresh account.
-        if session.has_undone() { session.abandon() }
-        count_failure(edit failures, picture.recipe[..index + 1], trouble)
-      }
+      :reset => try_reset(edit session, edit failures)
+      :perform(index) => try_step(edit session, picture.recipe[..index + 1], edit failures)
       :undo(action, by) => session.undo(by) catch trouble {
         Found.add_failed_undo(FailedUndo { action, by, trouble })
       }
     }
+  }
+}
+
+fn try_reset(edit session: Session, edit failures: [Int]) {
+  claim before Found.add_broken(step) { step.path.is_empty() and Session.reset failed _ }
+
+  session.reset() catch trouble { count_failure(edit failures, [], trouble) }
+}
+
+// Tries the last action of a path, in a session that has done the others.
+fn try_step(edit session: Session, path: [Action], edit failures: [Int]) {
+  proved require session.actions() is some(done)
+    and path.size == done.size + 1
+    and path.starts_with(done)
+  proved require if path[path.size - 1] is :back { not session.has_undone() }
+  proved require if session.has_undone() { failures.all(count => count == 0) }
+
+  // A step is only called broken once it has failed in a session that has undone nothing since its
+  // reset.
+  claim before Found.add_broken(step) {
+    step.path == path
+      and Session.perform(action: path[path.size - 1]) failed _
+      and not (old session).has_undone()
+  }
+
+  // A refusal leaves such a session where it was. Any other failure leaves a session lost.
+  claim if Session.perform failed _ {
+    if Browser.act returned :refused(_) and not (old session).has_undone() {
+      identical(session, old session)
+    } else {
+      session.actions() is none
+    }
+  }
+
+  // An action that works neither loses its session nor counts toward a broken step.
+  claim if Session.perform never failed { session.actions() == path and failures == old failures }
+
+  session.perform(path[path.size - 1]) catch trouble {
+    // An undo may be to blame, so the other tries are from a fresh account.
+    if session.has_undone() { session.abandon() }
+    count_failure(edit failures, path, trouble)
   }
 }
 
