@@ -45,6 +45,20 @@ A `fix` line names the line of a [routine](#routines) where a broken step was ty
 It exits with 0 if every picture was taken, 1 if a step is broken or a picture is spoiled, 2 if it
 couldn't start, and 3 if a picture or the report couldn't be written.
 
+## When an action fails
+
+A step is broken once it has failed three times. If the app refuses a recipe's action, as when its
+button or field is gone, the session tries it again on the spot. It then goes on to its next picture
+from just before that action, as it would after taking a picture there.
+
+A failure only costs a new account if:
+
+- the session has undone something since its reset, since the undo may be to blame. That failure is
+  the first of the three, and any further refusals are tried on the spot.
+- the action timed out, the session crashed or the screen didn't settle. The action may have taken
+  effect, so there's no telling where the session stands.
+- it was an undo or a sign-up that failed.
+
 ## Checking your undos
 
 An ordinary run trusts an undo that brings back the earlier screen. If a redesign makes
@@ -150,6 +164,9 @@ A manual is refused, with a line that's at fault and before the folder is touche
 
 The first four count even in a routine that no picture uses.
 
+There's no limit on a written-out label, field or text. So a manual that repeats long values in its
+lines can be within both limits, and still need more memory than you have.
+
 ## The stand-in app
 
 [demo/app.json](demo/app.json) uses every field. Those in bold are required.
@@ -168,7 +185,8 @@ The proofs take the browser at its word, and are about the manual as it was read
 |-|-|
 | A picture is taken only when the session's actions since its reset, less those undone, exactly match the recipe. An action counts only once the browser has confirmed it. | That the stand-in does what it confirms, and ignores calls from before a reset |
 | Only the manual's undo can take an action back, and only if the earlier screen returns. | That a bad undo isn't used for later pictures |
-| After a timeout or any other trouble, a session does nothing until it has been reset. | That a wait is given up at `--timeout` |
+| If a recipe's action is refused in a session that has undone nothing since its reset, the session stays exactly where it was, and a refusal changes no account of the stand-in. After a timeout or any other trouble, a session does nothing until it has been reset. | That a wait is given up at `--timeout` |
+| A step is only called broken once its action has failed in a session that has done just the steps above it, and undone nothing since its reset. A fresh account is only called broken once a sign-up has failed. | That it takes just three failures |
 | A recipe's `back` is only done by a session that has undone nothing since its reset. | That nothing but an undo leaves a different history |
 | With `--check-undos`, an image only counts if its session has undone nothing since its reset. One that came after an undo is set aside, with all that had been undone, and no other is. | That just those pictures are taken again, and that the browser takes a second round's resets as new ones |
 | A picture is found to be spoiled exactly when the image that was set aside differs from the one that counts, and no broken step is above it. | Printing its line, the count and the exit code |
@@ -178,7 +196,7 @@ The proofs take the browser at its word, and are about the manual as it was read
 | A picture's `do` comes to exactly its routine's actions and undos, in order, through any depth of routines, with each value in its parameter's place. Each action comes with the line of a routine where it was typed, if there is one. | Reading the routines' lines, refusing mistakes and keeping to the limits, and putting the actions and their lines into the picture's recipe |
 | Declaring a routine's undo is refused exactly when the action has a different one. Otherwise the action then has that undo, and no other undo changes. | That each undo that's written out gets declared |
 | Going by the lines kept with each recipe, a line is listed to fix exactly when a picture got a broken step's failed action from it. It's listed once, in order of line number, with the number of those pictures. | Printing the `fix` lines |
-| No broken step or bad undo is listed twice. | Deciding that a step is broken, and sorting and printing the report |
+| No broken step or bad undo is listed twice. | Sorting and printing the report |
 | Nothing is saved until the sessions have finished. A picture beneath a step that they list as broken is never written, and no file is removed. | That a second run waits for the first |
 | No two pictures have the same name, and each is saved only with the image that's filed under its name. | That different names are different files. They aren't if you link one to another |
 | A picture is `unchanged` only if its file holds that image, and `new` only if the file was missing or different and has been saved. A new one has been synced, and so has the folder of an unchanged one. It's `kept` or `missing` only beneath a broken step, by whether its file exists. | That a save leaves a whole picture after a crash, a power cut or a disk failure |
@@ -189,9 +207,10 @@ the run panics.
 Also only tested: reading the two files, the drawing, the exit codes, and that a run ends and takes
 the pictures that it can. The worker alone, and the whole command, are compared with plain models
 on generated manuals and faults, and so are the recipes, undos and lines to fix of generated manuals
-with routines. Settling is tried on screens that change with the clock. Simulations lose and delay
-calls, race sessions and runs, and fail the disk and the power. Scripts run two hundred pictures
-through the built program, and routines at and far past their limits.
+with routines. So is each sign-up, action and undo of a lone session, with and without failures.
+Settling is tried on screens that change with the clock. Simulations lose and delay calls, race
+sessions and runs, and fail the disk and the power. Scripts run two hundred pictures through the
+built program, and routines at and far past their limits.
 
 Neither proved nor tested, since `retake` can't see them: a screen that changes and changes back
 between two looks, one that moves again after a rest longer than `--settle`, and, without
