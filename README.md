@@ -179,30 +179,36 @@ lines can be within both limits, and still need more memory than you have.
 
 ## What's proved and what's tested
 
-The proofs take the browser at its word, and are about the manual as it was read.
+The proofs take the browser at its word, and are about the manual as it was read. Two jobs are
+only tested, for all the rules below: passing on just the broken steps that the sessions found, and
+printing the report.
 
-| Proved | Where the proof stops, and tests take over |
+A session is *reset* when it gets a fresh account, and *lost* while it needs one.
+
+| Proved | Only tested |
 |-|-|
 | A picture is taken only when the session's actions since its reset, less those undone, exactly match the recipe. An action counts only once the browser has confirmed it. | That the stand-in does what it confirms, and ignores calls from before a reset |
-| Only the manual's undo can take an action back, and only if the earlier screen returns. | That a bad undo isn't used for later pictures |
-| If a recipe's action is refused in a session that has undone nothing since its reset, the session stays exactly where it was, and a refusal changes no account of the stand-in. After a timeout or any other trouble, a session does nothing until it has been reset. | That a wait is given up at `--timeout` |
-| A step is only called broken once its action has failed in a session that has done just the steps above it, and undone nothing since its reset. A fresh account is only called broken once a sign-up has failed. | That it takes just three failures |
-| A recipe's `back` is only done by a session that has undone nothing since its reset. | That nothing but an undo leaves a different history |
-| With `--check-undos`, an image only counts if its session has undone nothing since its reset. One that came after an undo is set aside, with all that had been undone, and no other is. | That just those pictures are taken again, and that the browser takes a second round's resets as new ones |
-| A picture is found to be spoiled exactly when the image that was set aside differs from the one that counts, and no broken step is above it. | Printing its line, the count and the exit code |
-| The next move that's chosen is to start over only if the session is lost, an action in its way has no undo or one that has failed, or the recipe's `back` would come after an undo. In a second taking no action has an undo, and a session that has used one counts as lost. | The tour's order, which keeps such moves rare |
-| A picture is of a screen that five looks in a row found loaded and the same. The four pauses between them add up to at least `--settle`. | That a pause really sleeps for its time |
-| In a round of takings, no place in the tour is handed to two sessions. | That the tour has each picture once, and that up to `--sessions` sessions work at once |
-| A picture's `do` comes to exactly its routine's actions and undos, in order, through any depth of routines, with each value in its parameter's place. Each action comes with the line of a routine where it was typed, if there is one. | Reading the routines' lines, refusing mistakes and keeping to the limits, and putting the actions and their lines into the picture's recipe |
-| Declaring a routine's undo is refused exactly when the action has a different one. Otherwise the action then has that undo, and no other undo changes. | That each undo that's written out gets declared |
-| Going by the lines kept with each recipe, a line is listed to fix exactly when a picture got a broken step's failed action from it. It's listed once, in order of line number, with the number of those pictures. | Printing the `fix` lines |
-| No broken step or bad undo is listed twice. | Sorting and printing the report |
-| Nothing is saved until the sessions have finished. A picture beneath a step that they list as broken is never written, and no file is removed. | That a second run waits for the first |
-| No two pictures have the same name, and each is saved only with the image that's filed under its name. | That different names are different files. They aren't if you link one to another |
-| A picture is `unchanged` only if its file holds that image, and `new` only if the file was missing or different and has been saved. A new one has been synced, and so has the folder of an unchanged one. It's `kept` or `missing` only beneath a broken step, by whether its file exists. | That a save leaves a whole picture after a crash, a power cut or a disk failure |
+| A picture shows a screen that was loaded, and looked the same five times in a row. The pauses between those looks add up to at least `--settle`. | That a pause really lasts for its time |
+| An action only counts as undone if the manual's undo was used, and the earlier screen came back. | That a bad undo isn't used for later pictures |
+| A recipe's `back` is only done by a session that has undone nothing since its reset. | That it then leads where it would in a fresh account |
+| If the app refuses a recipe's action, the stand-in's accounts don't change. The session stays where it was, unless it has undone something since its reset. | That the session then tries again on the spot, and goes on with no new account |
+| After any other failure, such as a timeout, a session is lost, and does nothing until it has been reset. | That a wait is given up at `--timeout` |
+| A step is only called broken once it has failed in a session that has done just the steps above it, and undone nothing since its reset. A fresh account is only called broken once a sign-up has failed. | That it takes just three failures |
+| The route to a picture starts over only if the session is lost, an action in its way has no undo to use, or the recipe's `back` would come after an undo. | That sign-ups stay rare: the route may use each undo that hasn't failed (but none in a second taking), no good session is given up, and the pictures come in a good order |
+| When the list of pictures to take is divided, no entry goes to two sessions. | That the list has each picture once, and that up to `--sessions` sessions work at once |
+| With `--check-undos`, an image is only used if its session has undone nothing since its reset. Just the images that came after an undo are held back to compare, each with all that had been undone. | That just those pictures are taken again, and that the stand-in gives a fresh account at each of their resets |
+| A picture is found to be spoiled exactly when its two images differ, and no broken step is above it. | The exit code that follows |
+| A picture's `do` stands for exactly its routine's actions and undos, in order and at any depth, with each value in its parameter's place. Each action that was typed in a routine keeps that line. | Reading the routines, refusing mistakes, keeping to the limits, and putting the actions and their lines into the recipe |
+| A routine's undo is refused exactly when the action has a different one. Otherwise the action gets that undo, and no other undo changes. | That every undo of a routine that's used goes through this |
+| A routine's line is listed to fix exactly when a picture got a broken step's failed action from it. It's listed once, in order of line number, with the number of those pictures. | That each recipe holds the right lines, as above |
+| No broken step or bad undo is listed twice. | Their order |
+| Nothing is saved until the sessions have finished. A picture beneath a broken step is never written, and no picture is removed. | That a second run waits for the first |
+| No two pictures have the same name, and each is saved only with its own image. | That different names are different files. They aren't if you link one to another |
+| A picture is `unchanged` only if its file holds that image, and `new` only if the file was missing or different and has been saved. It's `kept` or `missing` only beneath a broken step, by whether its file exists. | |
+| A `new` picture has been flushed to the disk, and so has the folder of an `unchanged` one. | That a save leaves a whole picture after a crash, a power cut or a disk failure |
 
-Checked on every run: each picture has an image that counts, or is beneath a broken step. If not,
-the run panics.
+Checked on every run: each picture has an image to save, or is beneath a broken step. If not, the
+run panics.
 
 Also only tested: reading the two files, the drawing, the exit codes, and that a run ends and takes
 the pictures that it can. The worker alone, and the whole command, are compared with plain models
