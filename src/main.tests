@@ -1226,3 +1226,17 @@ test "a second run waits for the first, even while that one is only taking pictu
     expect picture("a").contains("Apex") and picture("b").contains("Apex")
   })
 }
+
+const waiting = "retake: waiting for another run on shots\n"
+
+test "a run that waits says so at once, and says nothing more" with scenarios {
+  with_two_small_designs(() => {
+    first = start_command("{command} --settle 16s --timeout 1m")
+    wait(1s)
+    second = start_command("manual other shots")
+    wait(100ms)
+    expect second.stderr() == waiting
+    expect second.wait_for_exit(1m) == 0 and second.stderr() == waiting
+    expect first.wait_for_exit(1m) == 0 and first.stderr() == ""
+  })
+}
