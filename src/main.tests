@@ -1240,3 +1240,32 @@ test "a run that waits says so at once, and says nothing more" with scenarios {
     expect first.wait_for_exit(1m) == 0 and first.stderr() == ""
   })
 }
+
+type Seconds = Int where 2 <= it <= 150
+type Latecomers = List<Spelling> where it.size <= 3
+
+table Spelling | typed: Str {
+  plain        | "my_shots"
+  slashed      | "my_shots/"
+  dotted       | "./my_shots"
+  roundabout   | "my_shots/../my_shots"
+}
+
+test "however long runs wait, each prints one line with its folder as typed, and no other run does" (
+  held_for: Seconds,
+  latecomers: Latecomers,
+) with scenarios {
+  with_two_small_designs(() => {
+    first = start_command("manual app my_shots --settle {held_for}s --timeout 10m")
+    wait(1s)
+    others = latecomers.map(folder => start_command("manual other {folder.typed}"))
+    lines = latecomers.map(folder => "retake: waiting for another run on {folder.typed}\n")
+    expect run_command("manual app elsewhere").stderr == ""
+    expect others.map(other => other.stderr()) == lines
+
+    expect first.wait_for_exit(10m) == 0 and first.stderr() == ""
+    expect others.all(other => other.wait_for_exit(1m) == 0)
+    expect others.map(other => other.stderr()) == lines
+    expect run_command("manual app my_shots").stderr == ""
+  })
+}
