@@ -64,7 +64,8 @@
 - Files in the folder that the manual doesn't name are left alone.
 - A folder with symbolic links isn't refused. A link is never written through, and is `unsaved` if
   its picture differs. It's called `kept` or `unchanged` even if the same run replaces its target.
-- A second run on the same folder waits for the first.
+- A run waits for its turn at the folder for as long as it takes. Its waiting line has the folder as
+  it was typed, except that control characters are escaped, as in a refusal.
 - Pictures are reported in the manual's order, and then broken steps, sorted, `fix` lines, by line
   number, and bad undos, sorted. Any spoiled pictures follow, in the manual's order, and the summary
   then ends with their count.

@@ -45,6 +45,11 @@ A `fix` line names the line of a [routine](#routines) where a broken step was ty
 It exits with 0 if every picture was taken, 1 if a step is broken or a picture is spoiled, 2 if it
 couldn't start, and 3 if a picture or the report couldn't be written.
 
+## Several runs on one folder
+
+Runs take turns. One that has to wait prints `retake: waiting for another run on FOLDER` on standard
+error, once.
+
 ## When an action fails
 
 A step is broken once it has failed three times. If the app refuses a recipe's action, as when its
@@ -202,7 +207,7 @@ A session is *reset* when it gets a fresh account, and *lost* while it needs one
 | A routine's undo is refused exactly when the action has a different one. Otherwise the action gets that undo, and no other undo changes. | That every undo of a routine that's used goes through this |
 | A routine's line is listed to fix exactly when a picture got a broken step's failed action from it. It's listed once, in order of line number, with the number of those pictures. | That each recipe holds the right lines, as above |
 | No broken step or bad undo is listed twice. | Their order |
-| Nothing is saved until the sessions have finished. A picture beneath a broken step is never written, and no picture is removed. | That a second run waits for the first |
+| Nothing is saved until the sessions have finished. A picture beneath a broken step is never written, and no picture is removed. | That a second run waits for the first, and says so |
 | No two pictures have the same name, and each is saved only with its own image. | That different names are different files. They aren't if you link one to another |
 | A picture is `unchanged` only if its file holds that image, and `new` only if the file was missing or different and has been saved. It's `kept` or `missing` only beneath a broken step, by whether its file exists. | |
 | A `new` picture has been flushed to the disk, and so has the folder of an `unchanged` one. | That a save leaves a whole picture after a crash, a power cut or a disk failure |

@@ -61,13 +61,23 @@ fn read_app(file: cli.File) -> App {
 }
 
 // Runs take turns, so that a folder doesn't end up with pictures of two designs.
-fn lock_folder(folder: Path) -> io.Lock {
+fn lock_folder(folder: cli.File) -> io.Lock {
   {
-    io.make_folders(folder)
-    io.lock("{folder}/")
+    io.make_folders(folder.path())
+    if try_lock(folder.path(), 0s) is some(lock) { return lock }
+    Log.line("retake: waiting for another run on {system.unquoted_line(folder.text())}")
+
+    // A single wait with no limit would log its own advice, which is to end the other run.
+    loop {
+      if try_lock(folder.path(), 1m) is some(lock) { return lock }
+    }
   } catch e {
     fail CannotStart { message: e.unquoted() }
   }
+}
+
+fn try_lock(folder: Path, wait: Duration) -> io.Lock? {
+  io.lock("{folder}/", wait) catch io.Error { reason: :busy, .. } { none }
 }
 
 fn run(options: Options) -> u8 {
@@ -93,7 +103,7 @@ fn run(options: Options) -> u8 {
   book = read_manual(options.manual)
   design = read_app(options.app)
   folder = options.folder.path()
-  _lock = lock_folder(folder)
+  _lock = lock_folder(options.folder)
 
   patience = Patience { timeout: options.timeout, settle: options.settle }
   findings = with Simulated = Seats.new(design) {
