@@ -2,8 +2,8 @@
 import tasks
 import unix
 import server/scenarios {
-  CommandResult, check_concurrent, power_loss, read_file, run_command, start_command, wait,
-  write_file,
+  CommandResult, HostProcess, check_concurrent, power_loss, read_file, remove_file, run_command,
+  start_command, wait, write_file,
 }
 import ./model { Design, Links, Place, Step }
 import ./samples { Button, Recipes }
@@ -1192,13 +1192,16 @@ test "two runs at once leave the pictures of one design" with scenarios {
   })
 }
 
+fn small_app(name: Str) -> Text {
+  `{"name": "NAME", "start": "home", "screens": {"home": {"title": "Home"}}}`.replace("NAME", name)
+}
+
 // Two pictures of one screen keep a run short, so that many more orders can be tried.
 fn with_two_small_designs(scene: fn()) {
-  small = `{"name": "Acme", "start": "home", "screens": {"home": {"title": "Home"}}}`
   with_tool(() => {
     write_file("manual", "picture a\npicture b")
-    write_file("app", small)
-    write_file("other", small.replace("Acme", "Apex"))
+    write_file("app", small_app("Acme"))
+    write_file("other", small_app("Apex"))
     scene()
   })
 }
@@ -1267,5 +1270,55 @@ test "however long runs wait, each prints one line with its folder as typed, and
     expect others.all(other => other.wait_for_exit(1m) == 0)
     expect others.map(other => other.stderr()) == lines
     expect run_command("manual app my_shots").stderr == ""
+  })
+}
+
+// Starts a run that holds the folder for 16 seconds, and returns a second one that's waiting for
+// it.
+fn start_waiting_run() -> HostProcess {
+  _ = start_command("{command} --settle 16s --timeout 1m")
+  wait(1s)
+  second = start_command(command)
+  wait(100ms)
+  expect second.stderr() == waiting
+  second
+}
+
+test "a run uses the manual and the app as they are when its turn comes" with scenarios {
+  with_two_small_designs(() => {
+    second = start_waiting_run()
+    write_file("app", small_app("Apex"))
+    write_file("manual", "picture a\npicture b\npicture c")
+    expect second.wait_for_exit(1m) == 0 and second.stderr() == waiting
+    expect second.stdout().ends_with("3 new, 0 unchanged, 0 broken steps\n")
+    expect ["a", "b", "c"].all(name => picture(name).contains(">Apex<"))
+  })
+}
+
+test "a run whose input has gone wrong by its turn is refused, and changes no picture"
+    with scenarios {
+  (file, text, message) = each(
+    ("app", some(small_app("Apex").first_bytes(30)), "app: "),
+    ("app", none, "app: no such file or folder\n"),
+    ("manual", some("picture a\npicture a"), "manual:2: another picture has this name\n"),
+    ("manual", none, "manual: no such file or folder\n"),
+  )
+  with_two_small_designs(() => {
+    second = start_waiting_run()
+    write_file("app", small_app("Apex"))
+    if text is some(changed) { write_file(file, changed) } else { remove_file(file) }
+    expect second.wait_for_exit(1m) == 2 and second.stdout() == ""
+    expect second.stderr().starts_with("{waiting}retake: {message}")
+    expect picture("a").contains(">Acme<") and picture("b").contains(">Acme<")
+  })
+}
+
+test "a run whose input is wrong at the start is refused without waiting" with scenarios {
+  with_two_small_designs(() => {
+    second = start_waiting_run()
+    write_file("wrong", "nonsense")
+    result = run_command(each("wrong app shots", "manual wrong shots"))
+    expect result.exit_code == 2 and result.stderr.starts_with("retake: wrong:")
+    expect picture("a") == "no file" and second.wait_for_exit(1m) == 0
   })
 }
