@@ -80,7 +80,28 @@ fn try_lock(folder: Path, wait: Duration) -> io.Lock? {
   io.lock("{folder}/", wait) catch io.Error { reason: :busy, .. } { none }
 }
 
+// The file held this text after the folder had been locked, unless it can only be read once.
+spec fn is_current(path: Path, text: Text) -> Bool {
+  is_stream = any io.stat(named) returned some(found) { named == path and found.kind is not :file }
+  io.lock returned _
+    and io.read_text(path: path) returned text
+    and (is_stream or after io.lock returned _ { io.read_text(path: path) returned text })
+}
+
 fn run(options: Options) -> u8 {
+  // The sessions go by the manual and the app as they are when the run's turn comes.
+  claim before worker.retake_all(book, _, _, _) {
+    any manual.parse(text) returned parsed {
+      identical(parsed, book) and is_current(options.manual.path(), text)
+    }
+  }
+
+  claim before Seats.new(design) {
+    any app.parse(text) returned parsed {
+      identical(parsed, design) and is_current(options.app.path(), text)
+    }
+  }
+
   // The sessions go by the command line.
   claim before worker.retake_all(_, sessions, _, check_undos) {
     sessions == options.sessions and check_undos == options.check_undos

@@ -1,4 +1,5 @@
 // These tests run the real main on a simulated machine.
+import sim
 import tasks
 import unix
 import server/scenarios {
@@ -1320,5 +1321,62 @@ test "a run whose input is wrong at the start is refused without waiting" with s
     result = run_command(each("wrong app shots", "manual wrong shots"))
     expect result.exit_code == 2 and result.stderr.starts_with("retake: wrong:")
     expect picture("a") == "no file" and second.wait_for_exit(1m) == 0
+  })
+}
+
+type Event = redesign | add_picture | start_run | pause
+type Events = List<Event> where it.size <= 10
+
+// Each run holds the folder for a second, so several are often waiting.
+test "whichever run goes last, the folder ends up with the manual and the design of its turn" (
+  events: Events,
+) with scenarios {
+  slow = "{command} --settle 1s"
+  with_two_small_designs(() => {
+    var version = 0, book = "picture p0\n", runs = List<HostProcess>()
+    write_file("manual", book)
+    for event in events + [:redesign, :start_run] {
+      match event {
+        :redesign => {
+          version += 1
+          write_file("app", small_app("v{version}"))
+        }
+        :add_picture => {
+          book += "picture p{book.lines().size}\n"
+          write_file("manual", book)
+        }
+        :start_run => runs.push(start_command(slow))
+        :pause => wait(600ms)
+      }
+
+      wait(10ms)
+    }
+
+    // Only the run that has the folder now may have missed a change.
+    unfinished = runs.filter(process => process.exit_code() is none)
+    expect runs.all(process => process.wait_for_exit(1m) == 0)
+    count = book.lines().size
+    expect unfinished.count(process => process.stdout().lines().size != count + 1) <= 1
+    for index in 0..count { expect picture("p{index}").contains(">v{version}<") }
+  })
+}
+
+// A run that needn't wait has a turn too, which may come well after it first read its inputs.
+test "wherever a run is paused, it never replaces the pictures of a later design" with scenarios {
+  operation = each(1..=40)
+  with_two_small_designs(() => {
+    (first, second) = sim.pause_at_file_operation(
+      operation,
+      5s,
+      () => run_command(command),
+      _ => {
+        write_file("app", small_app("Apex"))
+        run_command(command)
+      },
+    )
+
+    if operation == 40 { expect second is none }  // So no operation was left out.
+    expect first.exit_code == 0
+    expect ["a", "b"].all(name => picture(name).contains(">Apex<")) == (second is not none)
   })
 }
