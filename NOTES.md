@@ -27,6 +27,7 @@
 12. A step is only called broken once it has failed in a session that has undone nothing since its
     reset.
 13. A run in which no action fails does just what it did before actions were tried on the spot.
+14. A run never pictures a design that was replaced in the app's file before its turn came.
 
 ## Other rules
 - A routine may be empty. Like a picture, it ends at the next line that isn't indented.
@@ -64,6 +65,7 @@
 - Files in the folder that the manual doesn't name are left alone.
 - A folder with symbolic links isn't refused. A link is never written through, and is `unsaved` if
   its picture differs. It's called `kept` or `unchanged` even if the same run replaces its target.
+- An input counts as one that can only be read once if it isn't a regular file when the run starts.
 - A run waits for its turn at the folder for as long as it takes. Its waiting line has the folder as
   it was typed, except that control characters are escaped, as in a refusal.
 - Pictures are reported in the manual's order, and then broken steps, sorted, `fix` lines, by line

@@ -50,6 +50,14 @@ couldn't start, and 3 if a picture or the report couldn't be written.
 Runs take turns. One that has to wait prints `retake: waiting for another run on FOLDER` on standard
 error, once.
 
+A run uses the manual and the app as they are when its turn comes. If either is wrong by then, the
+run is refused, and changes no picture. One that's wrong at the start is refused at once, before the
+folder is touched. There are two limits:
+
+- An input that can only be read once, such as a pipe, is used as it was first read.
+- Waiting runs may go in any order. So if they name different files, or read pipes, the last one
+  that you started may not be the one whose pictures stay.
+
 ## When an action fails
 
 A step is broken once it has failed three times. If the app refuses a recipe's action, as when its
@@ -207,6 +215,7 @@ A session is *reset* when it gets a fresh account, and *lost* while it needs one
 | A routine's undo is refused exactly when the action has a different one. Otherwise the action gets that undo, and no other undo changes. | That every undo of a routine that's used goes through this |
 | A routine's line is listed to fix exactly when a picture got a broken step's failed action from it. It's listed once, in order of line number, with the number of those pictures. | That each recipe holds the right lines, as above |
 | No broken step or bad undo is listed twice. | Their order |
+| The sessions go by the manual and the app as they were read after the folder was locked, unless the input was found not to be a regular file. | That a pipe is read just once, and that an input that's wrong at the start is refused without waiting |
 | Nothing is saved until the sessions have finished. A picture beneath a broken step is never written, and no picture is removed. | That a second run waits for the first, and says so |
 | No two pictures have the same name, and each is saved only with its own image. | That different names are different files. They aren't if you link one to another |
 | A picture is `unchanged` only if its file holds that image, and `new` only if the file was missing or different and has been saved. It's `kept` or `missing` only beneath a broken step, by whether its file exists. | |

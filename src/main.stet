@@ -17,7 +17,7 @@ claim never uses Session.undo except [worker.retake]
 claim never uses worker.Found.add_image except [worker.retake]
 claim never uses worker.Found.add_suspect except [worker.retake]
 claim never uses worker.Found.add_broken except [worker.try_reset, worker.try_step]
-claim never uses files except [album.update, io.read_text, io.make_folders, io.lock]
+claim never uses files except [album.update, io.read_text, io.stat, io.make_folders, io.lock]
 
 // Retakes a manual's screenshots, and reports new pictures, unchanged ones and broken steps.
 data Options {
@@ -48,16 +48,31 @@ fn read_text(file: cli.File) -> Text {
   io.read_text(file.path()) catch e { fail CannotStart { message: e.unquoted() } }
 }
 
-fn read_manual(file: cli.File) -> Manual {
-  text = read_text(file)
-  manual.parse(text) catch mistake {
-    fail CannotStart { message: "{file}:{mistake.line_number}: {mistake.problem.message}" }
+// The manual's file or the app's, with what it held when it was last read.
+data Input { file: cli.File, text: Text, is_stream: Bool }
+
+fn Input.read(file: cli.File) -> Input {
+  found = io.stat(file.path()) catch e { fail CannotStart { message: e.unquoted() } }
+  Input { file, text: read_text(file), is_stream: found is some(stat) and stat.kind is not :file }
+}
+
+// Reads the file again, and returns whether it has changed. A stream, such as a pipe, can only be
+// read once.
+fn Input.refresh(edit self) -> Bool {
+  if @is_stream { return false }
+
+  earlier = replace(edit @text, read_text(@file))
+  @text != earlier
+}
+
+fn parse_manual(input: Input) -> Manual {
+  manual.parse(input.text) catch mistake {
+    fail CannotStart { message: "{input.file}:{mistake.line_number}: {mistake.problem.message}" }
   }
 }
 
-fn read_app(file: cli.File) -> App {
-  text = read_text(file)
-  app.parse(text) catch e { fail CannotStart { message: "{file}: {e.message}" } }
+fn parse_app(input: Input) -> App {
+  app.parse(input.text) catch e { fail CannotStart { message: "{input.file}: {e.message}" } }
 }
 
 // Runs take turns, so that a folder doesn't end up with pictures of two designs.
@@ -121,10 +136,15 @@ fn run(options: Options) -> u8 {
       }
   }
 
-  book = read_manual(options.manual)
-  design = read_app(options.app)
+  // A mistake that's there from the start is refused before the folder is touched.
+  var manual_input = Input.read(options.manual), book = parse_manual(manual_input)
+  var app_input = Input.read(options.app), design = parse_app(app_input)
+
+  // Even a run that didn't wait may come after one that read a later design.
   folder = options.folder.path()
   _lock = lock_folder(options.folder)
+  if manual_input.refresh() { book = parse_manual(manual_input) }
+  if app_input.refresh() { design = parse_app(app_input) }
 
   patience = Patience { timeout: options.timeout, settle: options.settle }
   findings = with Simulated = Seats.new(design) {
