@@ -1,10 +1,11 @@
 // These tests run the real main on a simulated machine.
+import file_details
 import sim
 import tasks
 import unix
 import server/scenarios {
-  CommandResult, HostProcess, check_concurrent, power_loss, read_file, remove_file, run_command,
-  start_command, wait, write_file,
+  CommandResult, HostProcess, check_concurrent, main_host, power_loss, read_file, remove_file,
+  run_command, start_command, wait, write_file,
 }
 import ./model { Design, Links, Place, Step }
 import ./samples { Button, Recipes }
@@ -1378,5 +1379,37 @@ test "wherever a run is paused, it never replaces the pictures of a later design
     if operation == 40 { expect second is none }  // So no operation was left out.
     expect first.exit_code == 0
     expect ["a", "b"].all(name => picture(name).contains(">Apex<")) == (second is not none)
+  })
+}
+
+const is_a_link = "it's a symbolic link, which isn't followed"
+
+fn make_link(at: Path, target: Path) {
+  main_host().run_function(() => file_details.make_symlink(target, at) catch e { panic("{e}") })
+}
+
+fn link_target(at: Path) -> Text? {
+  main_host().run_function(() => {
+    target = file_details.link_target(at) catch _ { return none }
+    target.into_text()
+  })
+}
+
+test "a picture that's a link is refused, until it's renamed" with scenarios {
+  target: Path = each("a.svg", "../outside.svg", "nothing.svg")
+  with_two_small_designs(() => {
+    write_file("manual", "picture a\npicture h\n  click Absent")
+    write_file("shots/a.svg", "old")
+    write_file("outside.svg", "outside")
+    make_link("shots/h.svg", target)
+    expect run_command(command) == refusal("shots/h.svg: {is_a_link}")
+    expect Browser.reset never called
+    expect picture("a") == "old" and link_target("shots/h.svg") == target.display()
+
+    main_host()
+      .run_function(() => io.rename("shots/h.svg", "shots/old.svg") catch e { panic("{e}") })
+    expect run_command(command).stdout.starts_with("new        a\nmissing    h\n")
+    expect link_target("shots/old.svg") == target.display()
+      and read_file("outside.svg") == "outside"
   })
 }
