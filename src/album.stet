@@ -1,4 +1,5 @@
 // The folder of pictures, with a file NAME.svg for each.
+import file_details
 import io
 import ./findings { Findings }
 import ./manual { Picture }
@@ -29,6 +30,9 @@ pub fn update(folder: Path, picture: Picture, findings: Findings) -> Outcome {
   claim before io.save(_, _, durable) { durable }
   claim if result is :unchanged { io.sync_parent(path: file_of(folder, picture)) returned _ }
 
+  // A link may lead to another picture's file, so what it shows could change when that's saved.
+  claim if result is not :unsaved(_) { was_no_link(file_of(folder, picture)) }
+
   // The outcome says what happened.
   claim if result is :new { io.save returned _ }
   claim before io.save(path, image, _) {
@@ -49,6 +53,12 @@ pub fn update(folder: Path, picture: Picture, findings: Findings) -> Outcome {
 
   update_file(file_of(folder, picture), findings.image_of(picture)) catch e {
     :unsaved(e.unquoted())
+  }
+}
+
+spec fn was_no_link(file: Path) -> Bool {
+  any file_details.metadata(path, follow) returned found {
+    path == file and not follow and not (found is some(entry) and entry.kind is :link)
   }
 }
 
