@@ -28,6 +28,7 @@
     reset.
 13. A run in which no action fails does just what it did before actions were tried on the spot.
 14. A run never pictures a design that was replaced in the app's file before its turn came.
+15. A run never changes what a `kept` picture shows.
 
 ## Other rules
 - A routine may be empty. Like a picture, it ends at the next line that isn't indented.
@@ -63,8 +64,10 @@
 - Nothing is saved until all the sessions have finished, so a run that's stopped before then
   changes no picture.
 - Files in the folder that the manual doesn't name are left alone.
-- A folder with symbolic links isn't refused. A link is never written through, and is `unsaved` if
-  its picture differs. It's called `kept` or `unchanged` even if the same run replaces its target.
+- A picture whose file becomes a symbolic link after the run's turn has come is `unsaved`, even
+  beneath a broken step, and the link stays.
+- A run is refused if the disk fails while it looks for links. A picture whose file is out of reach,
+  because its name is too long or access is denied, is only `unsaved`.
 - An input counts as one that can only be read once if it isn't a regular file when the run starts.
 - A run waits for its turn at the folder for as long as it takes. Its waiting line has the folder as
   it was typed, except that control characters are escaped, as in a refusal.

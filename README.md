@@ -35,6 +35,10 @@ A picture beneath a broken step is `kept`, or `missing` if there's no old one. O
 be read or written is `unsaved`. A `bad undo` line names an undo that failed, which only costs time.
 A `fix` line names the line of a [routine](#routines) where a broken step was typed.
 
+If a picture's file is a symbolic link when the run's [turn](#several-runs-on-one-folder) comes, the
+run is refused, and changes no picture. The message names the first such file in the manual's order.
+The folder itself may be a link, and so may files that the manual doesn't name.
+
 | Option | Default | Meaning |
 |-|-|-|
 | `-j`, `--sessions N` | 4 | The most sessions at once |
@@ -217,7 +221,8 @@ A session is *reset* when it gets a fresh account, and *lost* while it needs one
 | No broken step or bad undo is listed twice. | Their order |
 | The sessions go by the manual and the app as they were read after the folder was locked, unless the input was found not to be a regular file. | That a pipe is read just once, and that an input that's wrong at the start is refused without waiting |
 | Nothing is saved until the sessions have finished. A picture beneath a broken step is never written, and no picture is removed. | That a second run waits for the first, and says so |
-| No two pictures have the same name, and each is saved only with its own image. | That different names are different files. They aren't if you link one to another |
+| No two pictures have the same name, and each is saved only with its own image. | That saving one picture changes no other, even if their files are hard links to each other |
+| No session starts until each picture's file has been looked up, with the folder locked, and none was found to be a symbolic link. Each is looked up again when its picture is due to be saved, and is `unsaved` if it's a link by then. | Which link a refusal names, and that a folder with no such link isn't refused |
 | A picture is `unchanged` only if its file holds that image, and `new` only if the file was missing or different and has been saved. It's `kept` or `missing` only beneath a broken step, by whether its file exists. | |
 | A `new` picture has been flushed to the disk, and so has the folder of an `unchanged` one. | That a save leaves a whole picture after a crash, a power cut or a disk failure |
 

@@ -11,13 +11,37 @@ pub type Outcome =
   | missing  // beneath a broken step, with no old picture
   | unsaved(reason: Text)
 
+// Fails for the first picture whose file is a symbolic link.
+pub fn refuse_links(folder: Path, pictures: [Picture]) {
+  claim never uses files except [file_details.metadata]
+  claim if succeeds {
+    every picture in pictures {
+      was_no_link(file_of(folder, picture))
+        or file_details.metadata(path: file_of(folder, picture)) failed io.Error {
+          reason: :invalid | :denied,
+          ..,
+        }
+    }
+  }
+
+  for picture in pictures {
+    // A file that can't be reached, as when its name is too long, is reported as unsaved later.
+    refuse_link(file_of(folder, picture)) catch io.Error { reason: :invalid | :denied, .. } {}
+  }
+}
+
+fn refuse_link(file: Path) {
+  found = file_details.metadata(file, follow: false)
+  if found is some(entry) and entry.kind is :link { fail io.error(file, :link) }
+}
+
 pub fn update(folder: Path, picture: Picture, findings: Findings) -> Outcome {
   // A picture beneath a broken step is never written, and no picture is ever removed.
   claim before io.save(_, _, _) {
     every step in findings.broken { not picture.recipe.starts_with(step.path) }
   }
 
-  claim never uses files except [io.exists, io.read, io.save, io.sync_parent]
+  claim never uses files except [file_details.metadata, io.exists, io.read, io.save, io.sync_parent]
 
   // Only this picture's file is written, and only with its image.
   claim before io.save(path, image, _) {
@@ -65,6 +89,9 @@ spec fn was_no_link(file: Path) -> Bool {
 fn file_of(folder: Path, picture: Picture) -> Path { "{folder}/{picture.name}.svg" }
 
 fn update_file(file: Path, taken: Text?) -> Outcome {
+  // A link may have been made while the sessions were working.
+  refuse_link(file)
+
   image = taken else return if io.exists(file) { :kept } else { :missing }
   if has_contents(file, image) {
     // An earlier run may have stopped between renaming this file into place and syncing it.

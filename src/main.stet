@@ -17,7 +17,15 @@ claim never uses Session.undo except [worker.retake]
 claim never uses worker.Found.add_image except [worker.retake]
 claim never uses worker.Found.add_suspect except [worker.retake]
 claim never uses worker.Found.add_broken except [worker.try_reset, worker.try_step]
-claim never uses files except [album.update, io.read_text, io.stat, io.make_folders, io.lock]
+
+claim never uses files except [
+  album.refuse_links,
+  album.update,
+  io.read_text,
+  io.stat,
+  io.make_folders,
+  io.lock,
+]
 
 // Retakes a manual's screenshots, and reports new pictures, unchanged ones and broken steps.
 data Options {
@@ -117,6 +125,15 @@ fn run(options: Options) -> u8 {
     }
   }
 
+  // No session starts until this manual's files have been checked for links, in the run's turn.
+  claim before worker.retake_all(book, _, _, _) {
+    io.lock returned _ and after io.lock returned _ {
+      any album.refuse_links(folder, pictures) returned _ {
+        folder == options.folder.path() and identical(pictures, book.pictures[..])
+      }
+    }
+  }
+
   // The sessions go by the command line.
   claim before worker.retake_all(_, sessions, _, check_undos) {
     sessions == options.sessions and check_undos == options.check_undos
@@ -145,6 +162,7 @@ fn run(options: Options) -> u8 {
   _lock = lock_folder(options.folder)
   if manual_input.refresh() { book = parse_manual(manual_input) }
   if app_input.refresh() { design = parse_app(app_input) }
+  album.refuse_links(folder, book.pictures) catch e { fail CannotStart { message: e.unquoted() } }
 
   patience = Patience { timeout: options.timeout, settle: options.settle }
   findings = with Simulated = Seats.new(design) {

@@ -1364,7 +1364,7 @@ test "whichever run goes last, the folder ends up with the manual and the design
 
 // A run that needn't wait has a turn too, which may come well after it first read its inputs.
 test "wherever a run is paused, it never replaces the pictures of a later design" with scenarios {
-  operation = each(1..=40)
+  operation = each(1..=60)
   with_two_small_designs(() => {
     (first, second) = sim.pause_at_file_operation(
       operation,
@@ -1376,7 +1376,7 @@ test "wherever a run is paused, it never replaces the pictures of a later design
       },
     )
 
-    if operation == 40 { expect second is none }  // So no operation was left out.
+    if operation == 60 { expect second is none }  // So no operation was left out.
     expect first.exit_code == 0
     expect ["a", "b"].all(name => picture(name).contains(">Apex<")) == (second is not none)
   })
@@ -1497,5 +1497,30 @@ test "whatever is linked to what, and whenever, a run never changes what a kept 
           "kept       {slot}"
         }
     }
+  })
+}
+
+test "a name that's too long for the disk is unsaved, and hides no link after it" with scenarios {
+  long = "x".repeat(252)
+  with_two_small_designs(() => {
+    write_file("manual", "picture {long}\npicture a")
+    result = run_command(command)
+    expect result.exit_code == 3
+    expect result.stdout.ends_with("1 new, 0 unchanged, 1 unsaved, 0 broken steps\n")
+
+    write_file("manual", "picture {long}\npicture a\npicture h")
+    make_link("shots/h.svg", "a.svg")
+    expect run_command(command) == refusal("shots/h.svg: {is_a_link}")
+  })
+}
+
+test "a link is refused if the manual names it by the time that the run's turn comes"
+    with scenarios {
+  with_two_small_designs(() => {
+    second = start_waiting_run()
+    make_link("shots/h.svg", "a.svg")
+    write_file("manual", "picture a\npicture h")
+    expect second.wait_for_exit(1m) == 2
+    expect second.stderr() == "{waiting}retake: shots/h.svg: {is_a_link}\n"
   })
 }

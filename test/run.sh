@@ -28,3 +28,16 @@ END
 grep -q "About you" shots/profile.svg
 cmp before/team.svg shots/team.svg
 cmp before/team-invited.svg shots/team-invited.svg
+
+# A picture that's a link is refused, wherever it leads, and even if the folder is a link too.
+ln -s shots linked
+for target in profile.svg ../before/team.svg "$PWD/before/team.svg" nothing.svg team.svg; do
+  ln -sf "$target" shots/team.svg
+  code=0
+  "$PROGRAM" "$demo/manual.txt" "$demo/app.json" linked > out 2>&1 || code=$?
+  test "$code" = 2
+  test "$(cat out)" = "retake: linked/team.svg: it's a symbolic link, which isn't followed"
+  test "$(readlink shots/team.svg)" = "$target"
+  rm shots/team.svg
+done
+grep -q "About you" shots/profile.svg
