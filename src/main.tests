@@ -1524,3 +1524,41 @@ test "a link is refused if the manual names it by the time that the run's turn c
     expect second.stderr() == "{waiting}retake: shots/h.svg: {is_a_link}\n"
   })
 }
+
+const settings_and_team = `
+  {
+    "home": {
+      "title": "Home",
+      "buttons": [{"label": "Settings", "opens": "settings"}, {"label": "Team", "opens": "team"}]
+    },
+    "settings": {"title": "Settings", "buttons": [{"label": "Edit", "opens": "edit"}]},
+    "edit": {"title": "Edit", "buttons": [{"label": "Cancel", "opens": "settings"}]},
+    "team": {"title": "Team"}
+  }
+  `
+
+test "a lone CR ends a line, even a comment's" with scenarios {
+  with_tool(() => {
+    manual = "# The Acme manual\rpicture home\r\rpicture team\r  click Team\r"
+    expect run_alone(manual, settings_and_team).0
+      == printed(0, ["new        home", "new        team", "2 new, 0 unchanged, 0 broken steps"])
+    expect run_alone(manual.replace("\r", "\n"), settings_and_team).0
+      == printed(0, ["unchanged  home", "unchanged  team", "0 new, 2 unchanged, 0 broken steps"])
+  })
+}
+
+test "line numbers count CR, LF and CR LF as one line end each" with scenarios {
+  with_tool(() => {
+    manual = "# Steps\r\n\rroutine people\n  # It was Team\r  click People\r\npicture people\r  do people\n"
+    expect run_alone(manual, settings_and_team).0 == printed(1, [
+      "missing    people",
+      "broken     click People: 'Home' has no button 'People' (1 picture beneath it)",
+      "fix        manual.txt:5 in people (1 picture)",
+      "0 new, 0 unchanged, 1 missing, 1 broken step",
+    ])
+
+    repeated = "# Steps\rpicture team\r\n  click Team\r\rpicture team\r"
+    expect run_alone(repeated, settings_and_team).0
+      == refusal("manual.txt:5: another picture has this name")
+  })
+}
