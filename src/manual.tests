@@ -60,3 +60,44 @@ test "an action is shown as it's written" {
   text = each("click Save all", "fill Name = Ada", "fill Name =", "back")
   expect "{parse_action(text)}" == text
 }
+
+table LineEnd | text: Str {
+  lf          | "\n"
+  cr          | "\r"
+  cr_lf       | "\r\n"
+}
+
+table Sample | text: Str {
+  empty      | ""
+  blank      | " "
+  comment    | "# A comment"
+  remark     | "  # An indented one"
+  picture    | "picture b"
+  routine    | "routine s"
+  undo       | "undo click A -> back"
+  click      | "  click A"
+  fill       | "  fill Name ="
+  call       | "  do r"
+  nonsense   | "nonsense"
+}
+
+fn outcome_of(text: Str) -> (Manual?, Mistake?) {
+  (some(parse(text)), none) catch mistake { (none, some(mistake)) }
+}
+
+// The last two lines show in the result if all went well, with the number of the routine's line.
+test "a manual means the same whichever line ends it has" (
+  drawn: List<(Sample, LineEnd)>,
+  last_end: LineEnd?,
+) {
+  var mixed = "picture a\r\n  do r\n", plain = "picture a\n  do r\n"
+  for (line, end) in drawn {
+    // A CR that's followed at once by an LF is one line end, and not two.
+    is_joined = mixed.ends_with("\r") and line is :empty and end is :lf
+    mixed += line.text + end.text
+    if not is_joined { plain += line.text + "\n" }
+  }
+
+  expect outcome_of("{mixed}routine r\n  back{last_end?.text else ""}")
+    == outcome_of("{plain}routine r\n  back")
+}
