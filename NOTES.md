@@ -29,6 +29,7 @@
 13. A run in which no action fails does just what it did before actions were tried on the spot.
 14. A run never pictures a design that was replaced in the app's file before its turn came.
 15. A run never changes what a `kept` picture shows.
+16. A manual means the same whichever line ends it has.
 
 ## Other rules
 - A routine may be empty. Like a picture, it ends at the next line that isn't indented.

@@ -118,6 +118,8 @@ picture profile
   fill Name = Grace
 ```
 
+A line ends in LF, CR LF or a lone CR, in any mix.
+
 The actions are `click LABEL`, `fill FIELD = TEXT` and `back`. A picture's name is made of a to z,
 0 to 9, `-` and `_`, and it's saved as NAME.svg. Declare an undo only if it takes back all that the
 action did: `retake` checks that the earlier screen returns, but can't see the other screens.
@@ -229,13 +231,14 @@ A session is *reset* when it gets a fresh account, and *lost* while it needs one
 Checked on every run: each picture has an image to save, or is beneath a broken step. If not, the
 run panics.
 
-Also only tested: reading the two files, the drawing, the exit codes, and that a run ends and takes
-the pictures that it can. The worker alone, and the whole command, are compared with plain models
-on generated manuals and faults, and so are the recipes, undos and lines to fix of generated manuals
-with routines. So is each sign-up, action and undo of a lone session, with and without failures.
-Settling is tried on screens that change with the clock. Simulations lose and delay calls, race
-sessions and runs, and fail the disk and the power. Scripts run two hundred pictures through the
-built program, and routines at and far past their limits.
+Also only tested: reading the two files, that a manual means the same with any line ends, the
+drawing, the exit codes, and that a run ends and takes the pictures that it can. The worker alone,
+and the whole command, are compared with plain models on generated manuals and faults, and so are
+the recipes, undos and lines to fix of generated manuals with routines. So is each sign-up, action
+and undo of a lone session, with and without failures. Settling is tried on screens that change with
+the clock. Simulations lose and delay calls, race sessions and runs, and fail the disk and the
+power. Scripts run two hundred pictures through the built program, and routines at and far past
+their limits.
 
 Neither proved nor tested, since `retake` can't see them: a screen that changes and changes back
 between two looks, one that moves again after a rest longer than `--settle`, and, without

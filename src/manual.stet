@@ -93,7 +93,8 @@ pub fn parse(text: Str) -> Manual {
 
   var manual = Manual {}, names = Set<Text>(), block = Block.nothing
   var drafts = Map<Text, Draft>(), uses = List<Use>()
-  for index, line in text.trim_prefix("\u{feff}").lines() {
+  plain = with_lf_ends(text.trim_prefix("\u{feff}"))
+  for index, line in plain.lines() {
     invariant has_distinct_names(manual.pictures)
     invariant every picture in manual.pictures { names.has(picture.name) }
 
@@ -135,6 +136,9 @@ pub fn parse(text: Str) -> Manual {
   manual.write_out(uses, Routines.new(drafts))
   manual
 }
+
+// A lone CR ends a line too, which `lines` doesn't know.
+fn with_lf_ends(text: Str) -> Text { text.replace("\r\n", "\n").replace("\r", "\n") }
 
 fn Manual.write_out(edit self, uses: [Use], routines: Routines) {
   claim @pictures.size == old @pictures.size
