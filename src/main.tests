@@ -1562,3 +1562,148 @@ test "line numbers count CR, LF and CR LF as one line end each" with scenarios {
       == refusal("manual.txt:5: another picture has this name")
   })
 }
+
+test "a `back` that an earlier Cancel led astray isn't a bad undo" with scenarios {
+  manual = `
+    undo click Edit -> click Cancel
+    undo click Settings -> back
+    undo click Team -> back
+    picture edit
+      click Settings
+      click Edit
+    picture team
+      click Team
+    `
+  report = ["new        edit", "new        team", "2 new, 0 unchanged, 0 broken steps"]
+  with_tool(() => {
+    expect run_alone(manual, settings_and_team) == (printed(0, report), 2)
+  })
+}
+
+test "an undo whose `back` was led astray stays in use" with scenarios {
+  manual = `
+    undo click Edit -> click Cancel
+    undo click Settings -> back
+    undo click Team -> back
+    undo click Members -> back
+    picture edit
+      click Settings
+      click Edit
+    picture team-settings
+      click Team
+      click Settings
+    picture members
+      click Team
+      click Members
+    `
+  screens = `
+    {
+      "home": {
+        "title": "Home",
+        "buttons": [{"label": "Settings", "opens": "settings"}, {"label": "Team", "opens": "team"}]
+      },
+      "settings": {"title": "Settings", "buttons": [{"label": "Edit", "opens": "edit"}]},
+      "edit": {"title": "Edit", "buttons": [{"label": "Cancel", "opens": "settings"}]},
+      "team": {
+        "title": "Team",
+        "buttons": [
+          {"label": "Settings", "opens": "team-settings", "sets": {"tip": "Well done"}},
+          {"label": "Members", "opens": "members"}
+        ]
+      },
+      "members": {"title": "Members", "text": ["{tip}"]},
+      "team-settings": {"title": "Team settings"}
+    }
+    `
+  with_tool(() => {
+    expect run_alone(manual, screens, "--check-undos").0 == printed(1, [
+      "new        edit",
+      "new        team-settings",
+      "new        members",
+      "spoiled    members: after undoing click Settings",
+      "3 new, 0 unchanged, 0 broken steps, 1 spoiled",
+    ])
+  })
+}
+
+test "neither a click before the action nor a `fill` since excuses a bad `back`" with scenarios {
+  manual = `
+    undo click Edit -> click Cancel
+    undo click Advanced -> back
+    undo fill Name = Ada -> fill Name =
+    undo click About -> back
+    picture edit
+      click Settings
+      click Edit
+    picture advanced
+      click Settings
+      click Advanced
+      fill Name = Ada
+    picture about
+      click Settings
+      click About
+    `
+  screens = `
+    {
+      "home": {"title": "Home", "buttons": [{"label": "Settings", "opens": "settings"}]},
+      "settings": {
+        "title": "Settings", "text": ["{mode}"], "fields": ["Name"],
+        "buttons": [
+          {"label": "Edit", "opens": "edit"},
+          {"label": "Advanced", "sets": {"mode": "Advanced"}},
+          {"label": "About", "opens": "about"}
+        ]
+      },
+      "edit": {"title": "Edit", "buttons": [{"label": "Cancel", "opens": "settings"}]},
+      "about": {"title": "About"}
+    }
+    `
+  with_tool(() => {
+    expect run_alone(manual, screens).0 == printed(0, [
+      "new        edit",
+      "new        advanced",
+      "new        about",
+      "bad undo   click Advanced -> back: it didn't bring back the screen",
+      "3 new, 0 unchanged, 0 broken steps",
+    ])
+  })
+}
+
+test "`back` is still tried after an undo by a click" with scenarios {
+  manual = `
+    undo click Show -> click Hide
+    undo click Settings -> back
+    undo click Team -> back
+    picture shown
+      click Settings
+      click Show
+    picture team
+      click Team
+    `
+  screens = `
+    {
+      "home": {
+        "title": "Home",
+        "buttons": [
+          {"label": "Settings", "opens": "settings", "sets": {"tip": "Well done"}},
+          {"label": "Team", "opens": "team"}
+        ]
+      },
+      "settings": {
+        "title": "Settings", "text": ["{more}"],
+        "buttons": [
+          {"label": "Show", "sets": {"more": "Shown"}}, {"label": "Hide", "sets": {"more": ""}}
+        ]
+      },
+      "team": {"title": "Team", "text": ["{tip}"]}
+    }
+    `
+  with_tool(() => {
+    expect run_alone(manual, screens, "--check-undos").0 == printed(1, [
+      "new        shown",
+      "new        team",
+      "spoiled    team: after undoing click Settings, click Show",
+      "2 new, 0 unchanged, 0 broken steps, 1 spoiled",
+    ])
+  })
+}
