@@ -1,5 +1,6 @@
 // A browser whose screen spells out what has really been done to a session: "<ab>" after clicks
-// of a and b. `back` undoes the latest click. Troubles are set by the letters that lead to them.
+// of a and b. `back` undoes the latest click, and so does each other Way. Troubles are set by the
+// letters that lead to them.
 import sim
 import ./browser { Browser, Frame, SessionId }
 import ./manual { Action }
@@ -14,6 +15,21 @@ pub type Fault =
   | vanish  // the call is answered, and then the session crashes
   | flicker
 
+// The ways to undo, and how the log spells each.
+pub table Way | mark: Str {
+  back        | "<"
+  click       | "-"
+  fill        | "="
+}
+
+pub fn Way.action(self) -> Action {
+  match self {
+    :back => :back
+    :click => :click("Close")
+    :fill => :fill("Name", "")
+  }
+}
+
 data Tab {
   generation: Int,
   letters: Text = "",
@@ -24,12 +40,12 @@ data Tab {
 
 pub shared type FakeBrowser {
   pub faults: Map<Text, List<Fault?>> = Map(),  // for each visit in turn, and then none
-  pub undo_faults: Map<Text, Fault> = Map(),  // for every `back` from there
-  pub dead_ends: Set<Text> = Set(),  // where `back` does nothing
-  pub leaks: Set<Text> = Set(),  // where `back` turns all later clicks into capitals
+  pub undo_faults: Map<Text, Fault> = Map(),  // for every undo from there
+  pub dead_ends: Set<Text> = Set(),  // where an undo does nothing
+  pub leaks: Set<Text> = Set(),  // where an undo turns all later clicks into capitals
   pub loading_looks: Int = 0,  // how many looks find a screen loading
   pub moving_looks: Int = 0,  // and how many more find it moving
-  pub log: Text = "",  // every call that had an effect: ! for a reset, < for back, or the letter
+  pub log: Text = "",  // every call that had an effect: ! for a reset, a Way's mark or a letter
   tabs: Map<Size, Tab> = Map(),
   flickering: Set<Size> = Set(),
 }
@@ -56,7 +72,8 @@ pub FakeBrowser is Browser {
     expect not tab.is_spoiled  // A session that hung or crashed is never used again.
 
     tab.looks = 0
-    if action is :click(letter) {
+    way = Way.all.first_where(way => way.action() == action) else {
+      :click(letter) = action else panic("any other action is a click")
       tab.letters += if tab.has_leaked { letter.upper_ascii() } else { letter }
       @log += letter
       return @arrive(id.seat)
@@ -65,7 +82,7 @@ pub FakeBrowser is Browser {
     if @leaks.has(tab.letters) { tab.has_leaked = true }
     fault = copy @undo_faults.get(tab.letters)
     if fault != :refuse and not @dead_ends.has(tab.letters) { _ = tab.letters.pop() }
-    @log += "<"
+    @log += way.mark
     @suffer(id.seat, fault)
   }
 

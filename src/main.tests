@@ -1,5 +1,6 @@
 // These tests run the real main on a simulated machine.
 import file_details
+import json
 import sim
 import tasks
 import unix
@@ -1705,5 +1706,53 @@ test "`back` is still tried after an undo by a click" with scenarios {
       "spoiled    team: after undoing click Settings, click Show",
       "2 new, 0 unchanged, 0 broken steps, 1 spoiled",
     ])
+  })
+}
+
+type WayOut = back | close
+
+// Each step of a recipe opens a screen of its own, whose Close button opens the one before it.
+fn nested_app(book: [List<Step>]) -> Text {
+  var screens: Map<Text, app.Screen> = Map.of_pairs([("home", app.Screen { title: "home" })])
+  for recipe in book {
+    var place = "home"
+    for step in recipe {
+      label = step.line().trim_prefix("click ")
+      next = "{place}-{label}"
+      if not screens.has(next) {
+        screens[place].buttons.push(app.Button { label, opens: next })
+        screens[next] = app.Screen {
+          title: next,
+          buttons: [app.Button { label: "Close", opens: place }],
+        }
+      }
+
+      place = next
+    }
+  }
+
+  json.encode(App { name: "Acme", start: "home", screens })
+}
+
+test "no undo is called bad if it would work straight after its action" (
+  clicks: Recipes,
+  ways_out: [WayOut; 3],
+  sessions: FewSessions,
+) with scenarios {
+  book = clicks.map(buttons => buttons.map(button => Step.click(button)))
+  undos = Button.all.map(button => {
+    by = if ways_out[Int(button)] is :back { "back" } else { "click Close" }
+    "undo click {button.name} -> {by}\n"
+  })
+
+  with_tool(() => {
+    write_file("app", nested_app(book))
+    write_file("manual", undos.join("") + model.manual_file(book, Map()))
+    result = run_command("{command} -j {sessions}")
+    expect result.stdout.lines()[book.size..] == ["{book.size} new, 0 unchanged, 0 broken steps"]
+    for index, buttons in clicks {
+      title = "home" + buttons.map(button => "-{button.name}").join("")
+      expect picture("{index}").contains(">{title}</text>")
+    }
   })
 }

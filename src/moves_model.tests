@@ -1,7 +1,7 @@
 // Compares every call that a lone session makes with a plain model of how it moves.
 import ./browser { Browser }
-import ./fake_browser { FakeBrowser, Fault, patience }
-import ./samples { Button, Recipes, clicks, generated_manual }
+import ./fake_browser { FakeBrowser, Fault, Way, patience }
+import ./samples { Button, Clicks, Recipes, clicks, generated_manual }
 import ./tree { Tree }
 import ./worker
 
@@ -9,10 +9,14 @@ with Browser = FakeBrowser.new()
 
 // Actions are letters, and the log is spelled like the fake browser's.
 data Walker {
-  undoable: Text,
+  undos: Map<Text, Way>,
   faults: Map<Text, List<Fault?>>,  // for each try of a step in turn
+  undo_faults: Map<Text, Fault>,
+  dead_ends: Set<Text>,
   broken: List<Text> = [],
+  bad_undos: List<Text> = [],
   at: Text = "",
+  done_at: Map<Text, Size> = Map(),  // where in the log each step was last done
   is_lost: Bool = true,
   has_undone: Bool = false,
   log: Text = "",
@@ -28,11 +32,22 @@ fn Walker.start_over(edit self) {
 // Gets to a screen that's on the recipe's way.
 fn Walker.turn_toward(edit self, recipe: Str) {
   surplus = @at[@at.bytes.common_prefix(recipe.bytes).size..]
-  if @is_lost or not surplus.bytes.all(letter => @undoable.has(letter)) { return @start_over() }
+  can_undo =
+    surplus.char_list().all(letter => @undos.has("{letter}") and not @bad_undos.has("{letter}"))
+  if @is_lost or not can_undo { return @start_over() }
 
   while not recipe.starts_with(@at) {
+    letter = Text(@at.last_bytes(1))
+    way = @undos[letter]
+    has_clicked_since = @log[@done_at[@at]..].contains(Way.click.mark)
+    @log += way.mark
+    if @undo_faults.has(@at) or @dead_ends.has(@at) {
+      is_excused = way is :back and not @undo_faults.has(@at) and has_clicked_since
+      if not is_excused { @bad_undos.push(letter) }
+      return @start_over()
+    }
+
     _ = @at.pop()
-    @log += "<"
     @has_undone = true
   }
 }
@@ -53,6 +68,7 @@ fn Walker.go_to(edit self, recipe: Str) -> Bool {
     @log += step.last_bytes(1)
     fault = @next_fault(step) else {
       @at = step
+      @done_at[step] = @log.size
       continue
     }
 
@@ -76,7 +92,7 @@ fn walk(tour: [Text], take start: Walker, check_undos: Bool) -> Walker {
   }
 
   if check_undos {
-    walker.undoable = ""
+    walker.undos = Map()
     if walker.has_undone { walker.is_lost = true }
     for recipe in after_undos { _ = walker.go_to(recipe) }
   }
@@ -87,16 +103,29 @@ fn walk(tour: [Text], take start: Walker, check_undos: Bool) -> Walker {
 fn spelled(buttons: [Button]) -> Text { buttons.map(button => "{button.name}").join("") }
 
 // The order of the pictures is the program's own, and has its tests in tree.tests.
-fn expect_modeled_calls(recipes: Recipes, undoable: [Button], check_undos: Bool) {
-  book = generated_manual(recipes, undoable)
+fn expect_modeled_calls(recipes: Recipes, undos: Map<Text, Way>, check_undos: Bool) {
+  var book = generated_manual(recipes, [])
+  for letter, way in undos { book.undos[:click(letter)] = way.action() }
   tour = Tree.merge(book.pictures)
     .tour(book.undos)
     .map(picture => spelled(recipes[picture.name.to_int() else panic("it's named by position")]))
 
-  expected = walk(tour, Walker { undoable: spelled(undoable), faults: Browser.faults }, check_undos)
+  start = Walker {
+    undos,
+    faults: Browser.faults,
+    undo_faults: Browser.undo_faults,
+    dead_ends: Browser.dead_ends,
+  }
+
+  expected = walk(tour, start, check_undos)
   findings = worker.retake_all(book, 1, patience, check_undos)
   expect Browser.log == expected.log
   expect findings.broken.map(step => step.path) == expected.broken.map(step => clicks(step))
+  expect findings.failed_undos.map(undo => undo.action) == clicks(expected.bad_undos.join(""))
+}
+
+fn by_back(undoable: [Button]) -> Map<Text, Way> {
+  Map.of(undoable, button => (Text(button.name), Way.back))
 }
 
 test "if no action fails, a session makes just the calls that the model does" (
@@ -104,7 +133,7 @@ test "if no action fails, a session makes just the calls that the model does" (
   undoable: List<Button>,
   check_undos: Bool,
 ) {
-  expect_modeled_calls(recipes, undoable, check_undos)
+  expect_modeled_calls(recipes, by_back(undoable), check_undos)
 }
 
 // Half of the failures are refusals, so that three in a row aren't rare.
@@ -126,5 +155,29 @@ test "whatever fails, a session makes just the calls that the model does" (
     })
   }
 
-  expect_modeled_calls(recipes, undoable, check_undos)
+  expect_modeled_calls(recipes, by_back(undoable), check_undos)
+}
+
+type UndoFaults = List<(Clicks, Fault)> where it.size <= 2
+
+test "however undos are made and fail, a session makes the model's calls, and lists its bad undos" (
+  recipes: Recipes,
+  ways: [Way; 3],
+  dead_ends: [Clicks; 3],
+  undo_faults: UndoFaults,
+  check_undos: Bool,
+) {
+  for path in dead_ends { Browser.dead_ends.add(spelled(path)) }
+  for (path, fault) in undo_faults { Browser.undo_faults[spelled(path)] = fault }
+  undos = Map.of(Button.all, button => (Text(button.name), ways[Int(button)]))
+  expect_modeled_calls(recipes, undos, check_undos)
+}
+
+test "with every choice of undos, each failure at each depth is handled as the model does" {
+  undos = Map.of(Button.all, button => (Text(button.name), each(Way.all)))
+  place = each("a", "ab", "ac", "acb", "b")
+  if each(true, false) { Browser.dead_ends.add(place) }
+  if each(true, false) { Browser.undo_faults[place] = each(Fault.all) }
+  recipes: Recipes = [[:a, :b, :c], [:a, :c, :b], [:b, :a], [:c]]
+  expect_modeled_calls(recipes, undos, false)
 }
