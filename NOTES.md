@@ -60,7 +60,10 @@
   those that had been retaken already.
 - Every screen on the way has to settle, and not only those that are pictured.
 - If a session can't get a fresh account in three tries, that's a broken step above every picture.
-- An undo that fails for any reason is reported once, and isn't used for later pictures in that run.
+- An undo that fails is reported once, and isn't used for later pictures in that run. The one
+  exception is a `back` that lands on another screen after an undo by a `click`, as README.md says.
+  An undo by `fill` doesn't count, and nor does one from before the action. A `back` that's refused
+  or times out there is still a bad undo.
 - A picture is new if its file is missing or differs by a single byte.
 - Nothing is saved until all the sessions have finished, so a run that's stopped before then
   changes no picture.

@@ -126,8 +126,11 @@ action did: `retake` checks that the earlier screen returns, but can't see the o
 If an undo leaves something behind there, later pictures show it, unless you use `--check-undos`.
 
 An undo may also change the browser's history, as a click of Cancel does. So a session starts over
-rather than do a recipe's `back` after an undo. An undo by `back` is still tried there, and is
-reported as bad if it lands on another screen.
+rather than do a recipe's `back` after an undo. An undo by `back` is still tried there.
+
+Say that it lands on another screen, and that the session has undone something by a `click` since it
+did the action that's being undone. The click may be to blame, so the session starts over, but the
+undo isn't reported, and stays in use for later pictures. A bad undo can go unreported there.
 
 ## Routines
 
@@ -209,6 +212,7 @@ A session is *reset* when it gets a fresh account, and *lost* while it needs one
 | A picture is taken only when the session's actions since its reset, less those undone, exactly match the recipe. An action counts only once the browser has confirmed it. | That the stand-in does what it confirms, and ignores calls from before a reset |
 | A picture shows a screen that was loaded, and looked the same five times in a row. The pauses between those looks add up to at least `--settle`. | That a pause really lasts for its time |
 | An action only counts as undone if the manual's undo was used, and the earlier screen came back. | That a bad undo isn't used for later pictures |
+| Each failure of an undo is listed, except when a `back` is carried out and another screen settles, in a session that has undone something by a `click` since it did that action. | That such an undo stays in use, and that undos which work straight after their actions aren't called bad, in generated apps with Close buttons |
 | A recipe's `back` is only done by a session that has undone nothing since its reset. | That it then leads where it would in a fresh account |
 | If the app refuses a recipe's action, the stand-in's accounts don't change. The session stays where it was, unless it has undone something since its reset. | That the session then tries again on the spot, and goes on with no new account |
 | After any other failure, such as a timeout, a session is lost, and does nothing until it has been reset. | That a wait is given up at `--timeout` |

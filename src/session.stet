@@ -26,8 +26,14 @@ pub Trouble is Shown {
 }
 
 // `screens` has the settled screen of the fresh account, and the one after each action.
-type Trail { actions: List<Action>, screens: List<Text>, undone: Set<Action> = Set() }
+type Trail {
+  actions: List<Action>,
+  screens: List<Text>,
+  undone: Set<Action> = Set(),
+  before_click: Size = 0,  // how many of the actions were done before the latest undo by a click
+}
   claim @screens.size == @actions.size + 1
+  claim @before_click <= @actions.size
 
 // The trail is none while the session is lost. Each method takes it out before it calls the
 // browser, and only puts it back once it knows what came of that, so other trouble leaves it lost.
@@ -53,6 +59,11 @@ pub fn Session.undone(self) -> Set<Action> {
   claim result.is_empty() == not @has_undone()
 
   if @trail is some(trail) { trail.undone } else { Set() }
+}
+
+// Whether something has been undone by a click since the action at this position was done.
+pub fn Session.has_clicked_since(self, position: Size) -> Bool {
+  @trail is some(trail) and position < trail.before_click
 }
 
 // The screen that the session last settled on.
@@ -97,6 +108,12 @@ pub fn Session.perform(edit self, action: Action) {
   claim @id == old @id
   claim if succeeds { @has_undone() == (old self).has_undone() }
   claim if succeeds { identical(@undone(), (old self).undone()) }
+  claim if succeeds and (old self).actions() is some(earlier) {
+    not @has_clicked_since(earlier.size) and every position in 0..earlier.size {
+      @has_clicked_since(position) == (old self).has_clicked_since(position)
+    }
+  }
+
   claim before Browser.act(id, sent) { id == old @id and sent == action }
   claim Browser.act.calls.size == 1
   claim if fails {
@@ -139,6 +156,18 @@ pub fn Session.undo(edit self, by: Action) {
     }
   }
 
+  claim if succeeds and @actions() is some(actions) {
+    every position in 0..actions.size {
+      @has_clicked_since(position) == (by is :click(_) or (old self).has_clicked_since(position))
+    }
+  }
+
+  // This trouble means just that the undo was carried out, and another screen settled.
+  claim (fails Trouble.not_restored) == (any settled_screen(_, _) returned image {
+    earlier = (old self).screens()
+    image != earlier[earlier.size - 2]
+  })
+
   claim before Browser.act(id, sent) { id == old @id and sent == by }
   claim Browser.act.calls.size == 1
   claim if fails { @actions() is none }
@@ -160,13 +189,18 @@ pub fn Session.undo(edit self, by: Action) {
   send(@id, by, @patience.timeout)
   screen = settled_screen(@id, @patience)
 
-  Trail { actions, screens, undone } = take trail
+  Trail { actions, screens, undone, before_click } = take trail
   left = actions.size - 1
   if screen != screens[left] { fail Trouble.not_restored }
 
   var all_undone = undone
   all_undone.add(actions[left])
-  @trail = Trail { actions: actions[..left], screens: screens[..left + 1], undone: all_undone }
+  @trail = Trail {
+    actions: actions[..left],
+    screens: screens[..left + 1],
+    undone: all_undone,
+    before_click: if by is :click(_) { left } else { min(before_click, left) },
+  }
 }
 
 // The picture is the very frame that settled, since a later one could have moved again.

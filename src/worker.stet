@@ -106,8 +106,8 @@ fn retake(edit session: Session, picture: Picture, undos: Undos, round: Round) {
     or (round is :first and Found.add_suspect called)
     or last Found.is_blocked(picture: picture) returned true
 
-  // No failure of an undo is passed over.
-  claim after Session.undo(_, _) failed _ { Found.add_failed_undo called }
+  // No undo gets around the rule for reporting its failure.
+  claim never uses Session.undo except [try_undo]
 
   if round is :second and session.has_undone() { session.abandon() }
 
@@ -131,9 +131,7 @@ fn retake(edit session: Session, picture: Picture, undos: Undos, round: Round) {
       }
       :reset => try_reset(edit session, edit failures)
       :perform(index) => try_step(edit session, picture.recipe[..index + 1], edit failures)
-      :undo(action, by) => session.undo(by) catch trouble {
-        Found.add_failed_undo(FailedUndo { action, by, trouble })
-      }
+      :undo(action, by) => try_undo(edit session, action, by)
     }
   }
 }
@@ -176,6 +174,30 @@ fn try_step(edit session: Session, path: [Action], edit failures: [Int]) {
     // An undo may be to blame, so the other tries are from a fresh account.
     if session.has_undone() { session.abandon() }
     count_failure(edit failures, path, trouble)
+  }
+}
+
+// Undoes the session's latest action.
+fn try_undo(edit session: Session, action: Action, by: Action) {
+  proved require session.actions() is some(done) and done.last() == action
+
+  // Every failure is reported, except a `back` that lands on another screen after an undo by a
+  // click.
+  claim (Found.add_failed_undo called)
+    == (Session.undo failed _
+      and not (Session.undo failed :not_restored
+        and by is :back
+        and (old session).actions() is some(done)
+        and (old session).has_clicked_since(done.size - 1)))
+
+  claim before Found.add_failed_undo(undo) { undo.action == action and undo.by == by }
+
+  // A click, as of Cancel, may have added to the browser's history, and so led `back` astray.
+  done = session.actions() else panic("a lost session has nothing to undo")
+  may_stray = by is :back and session.has_clicked_since(done.size - 1)
+  session.undo(by) catch trouble {
+    if may_stray and trouble is :not_restored { return }
+    Found.add_failed_undo(FailedUndo { action, by, trouble })
   }
 }
 
