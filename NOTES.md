@@ -1,11 +1,7 @@
 # Notes
 
 ## Open questions
-- Should an action that times out, crashes its session or leaves a screen that won't settle be tried
-  again on the spot? The ticket says so of any action that fails, but rule 3 says that such a
-  session is reset first, and the action may have taken effect, so doing it again could break
-  the first rule too. The rules win. Only an action that the app refuses, as when its button is
-  gone, keeps its session. The others still cost a sign-up each.
+None.
 
 ## Rules that must always hold
 1. A picture shows my recipe and nothing else: it's taken only when the session's actions, less
@@ -53,7 +49,8 @@
   of ways, and is reported with the last. Failures in different sessions don't add up, so a button
   that crashes just three times is broken with one session, and may pass with four.
 - A recipe's action that the app refuses is tried again at once, in the same session. If it's
-  broken, the session goes on from just before it, as it would after taking a picture there.
+  broken, the session goes on from just before it, as it would after taking a picture there. No
+  other failure is tried again on the spot.
 - If the session has undone something since its reset, it starts over after a refusal too, and that
   counts as the first of the three failures. It also starts over after any failure of an undo.
 - A step that breaks late, even in a second taking, keeps every old picture beneath it, including
