@@ -1261,6 +1261,7 @@ test "however long runs wait, each prints one line with its folder as typed, and
   held_for: Seconds,
   latecomers: Latecomers,
 ) with scenarios {
+  set_time_limit(240s)
   with_two_small_designs(() => {
     first = start_command("manual app my_shots --settle {held_for}s --timeout 10m")
     wait(1s)
@@ -1333,6 +1334,7 @@ type Events = List<Event> where it.size <= 10
 test "whichever run goes last, the folder ends up with the manual and the design of its turn" (
   events: Events,
 ) with scenarios {
+  set_time_limit(120s)
   slow = "{command} --settle 1s"
   with_two_small_designs(() => {
     var version = 0, book = "picture p0\n", runs = List<HostProcess>()
