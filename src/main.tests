@@ -8,8 +8,8 @@ import server/scenarios {
   CommandResult, HostProcess, check_concurrent, main_host, power_loss, read_file, remove_file,
   run_command, start_command, wait, write_file,
 }
-import ./model { Design, Links, Place, Step }
-import ./samples { Button, Recipes }
+import ./app_model { Design, Links, Place, Step }
+import ./samples { Button, FewSessions, Recipes }
 
 const recipes = """
   undo click Settings -> back
@@ -1022,8 +1022,6 @@ test "bad input is refused, with where it's wrong" with scenarios {
   })
 }
 
-type FewSessions = Int where 1 <= it <= 4
-
 // Compares the pictures in shots with the model's. Returns the lines that the report should have
 // for them and for the broken steps.
 fn expect_model_pictures(
@@ -1062,7 +1060,7 @@ fn expect_agreement_with_model(
 ) {
   with_tool(() => {
     write_file("app", design.app_file())
-    write_file("manual", model.manual_file(book, undos))
+    write_file("manual", app_model.manual_file(book, undos))
     for index in 0..book.size { write_file("shots/{index}.svg", "old") }
     result = run_command("{command} -j {sessions}")
     expected = expect_model_pictures(design, book)
@@ -1083,7 +1081,7 @@ fn expect_checked_agreement_with_model(
 ) {
   with_tool(() => {
     write_file("app", design.app_file(home_hides_mark: true))
-    write_file("manual", model.manual_file(book, undos))
+    write_file("manual", app_model.manual_file(book, undos))
     for index in 0..book.size { write_file("shots/{index}.svg", "old") }
     result = run_command("{command} -j {sessions} --check-undos")
     expected = expect_model_pictures(design, book, home_hides_mark: true)
@@ -1127,8 +1125,8 @@ test "whatever undoes what, no picture or broken step depends on the recipes bef
   sessions: FewSessions,
 ) with scenarios {
   var undos = Map<Step, Step>()
-  for index, step in model.every_step { undos[step] = undone_by[index] }
-  expect_agreement_with_model(links.design(), model.every_recipe(3), undos, sessions)
+  for index, step in app_model.every_step { undos[step] = undone_by[index] }
+  expect_agreement_with_model(links.design(), app_model.every_recipe(3), undos, sessions)
 }
 
 test "with --check-undos, the pictures and the report agree with the model despite faults" (
@@ -1149,9 +1147,9 @@ test "with --check-undos, no picture shows what an undo left behind, whatever un
   sessions: FewSessions,
 ) with scenarios {
   var undos = Map<Step, Step>()
-  for index, step in model.every_step { undos[step] = undone_by[index] }
+  for index, step in app_model.every_step { undos[step] = undone_by[index] }
   design = links.marking_design(marking)
-  expect_checked_agreement_with_model(design, model.every_recipe(2), undos, sessions)
+  expect_checked_agreement_with_model(design, app_model.every_recipe(2), undos, sessions)
 }
 
 // Few generated apps spoil a picture, so here is one that spoils several.
@@ -1159,7 +1157,7 @@ test "with --check-undos, an app whose first button leaves a mark agrees with th
     with scenarios {
   links = Links { opens: [[Place.inbox, Place.shop, Place.inbox], [none; 3], [none; 3]] }
   undos = Map.of(Button.all, button => (Step.click(button), Step.back))
-  book = model.every_recipe(1)
+  book = app_model.every_recipe(1)
   expect_checked_agreement_with_model(links.marking_design([:a]), book, undos, 1)
 }
 
@@ -1749,7 +1747,7 @@ test "no undo is called bad if it would work straight after its action" (
 
   with_tool(() => {
     write_file("app", nested_app(book))
-    write_file("manual", undos.join("") + model.manual_file(book, Map()))
+    write_file("manual", undos.join("") + app_model.manual_file(book, Map()))
     result = run_command("{command} -j {sessions}")
     expect result.stdout.lines()[book.size..] == ["{book.size} new, 0 unchanged, 0 broken steps"]
     for index, buttons in clicks {

@@ -30,9 +30,15 @@ test "a byte-order mark, tabs and CR LF are accepted" {
     == [Picture { name: "a", recipe: [:back] }]
 }
 
-fn mistake_in(text: Str) -> (Int, Problem)? {
-  _ = parse(text) catch mistake { return (mistake.line_number, mistake.problem) }
-  none
+type Outcome = parsed(Manual) | refused(Mistake)
+
+fn outcome_of(text: Str) -> Outcome {
+  :parsed(parse(text)) catch mistake { :refused(mistake) }
+}
+
+pub fn mistake_in(text: Str) -> (Int, Problem)? {
+  :refused(mistake) = outcome_of(text) else return none
+  (mistake.line_number, mistake.problem)
 }
 
 test mistake_in {
@@ -79,10 +85,6 @@ table Sample | text: Str {
   fill       | "  fill Name ="
   call       | "  do r"
   nonsense   | "nonsense"
-}
-
-fn outcome_of(text: Str) -> (Manual?, Mistake?) {
-  (some(parse(text)), none) catch mistake { (none, some(mistake)) }
 }
 
 // The last two lines show in the result if all went well, with the number of the routine's line.

@@ -1,7 +1,7 @@
 // Compares every call that a lone session makes with a plain model of how it moves.
 import ./browser { Browser }
 import ./fake_browser { FakeBrowser, Fault, Way, patience }
-import ./samples { Button, Clicks, Recipes, clicks, generated_manual }
+import ./samples { Button, Clicks, Recipes, clicks, generated_manual, spelled }
 import ./tree { Tree }
 import ./worker
 
@@ -99,8 +99,6 @@ fn walk(tour: [Text], take start: Walker, check_undos: Bool) -> Walker {
 
   walker
 }
-
-fn spelled(buttons: [Button]) -> Text { buttons.map(button => "{button.name}").join("") }
 
 // The order of the pictures is the program's own, and has its tests in tree.tests.
 fn expect_modeled_calls(recipes: Recipes, undos: Map<Text, Way>, check_undos: Bool) {

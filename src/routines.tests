@@ -1,13 +1,8 @@
-import ./manual
+import ./manual { mistake_in }
 
 // Each picture's recipe, as the report would show it.
 fn recipes_of(text: Str) -> List<Text> {
   manual.parse(text).pictures.map(picture => picture.recipe.map(action => "{action}").join(" > "))
-}
-
-fn mistake_in(text: Str) -> (Int, Problem)? {
-  _ = manual.parse(text) catch mistake { return (mistake.line_number, mistake.problem) }
-  none
 }
 
 test "a `do` stands for its routine's lines, wherever in the manual those are" {

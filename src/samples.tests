@@ -1,15 +1,18 @@
-// Small manuals for tests.
+// Small manuals for tests, and the types that tests draw them from.
 import ./manual { Action, Manual, Picture, Undos }
 
 // With so few buttons, generated recipes often begin alike.
 pub type Button = a | b | c
 pub type Clicks = List<Button> where it.size <= 4
 pub type Recipes = List<Clicks> where it.size <= 12
+pub type FewSessions = Int where 1 <= it <= 4
 
 // Each letter is the label of a button to click, except that < is `back`.
 pub fn clicks(letters: Str) -> List<Action> {
   letters.char_list().map(letter => if letter == '<' { Action.back } else { :click("{letter}") })
 }
+
+pub fn spelled(buttons: [Button]) -> Text { buttons.map(button => "{button.name}").join("") }
 
 // Each picture is named for its letters, and `back` undoes a click of each undoable letter.
 pub fn manual_of(recipes: [Str], undoable: Str = "") -> Manual {

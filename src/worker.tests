@@ -1,6 +1,8 @@
 import ./browser { Browser }
 import ./fake_browser { FakeBrowser, Fault, always_fault, patience }
-import ./samples { Button, Clicks, Recipes, clicks, generated_manual, manual_of }
+import ./samples {
+  Button, Clicks, FewSessions, Recipes, clicks, generated_manual, manual_of, spelled,
+}
 
 with Browser = FakeBrowser.new()
 
@@ -273,9 +275,6 @@ test "second takings are shared among the same sessions, which work at the same 
   expect Clock.monotonic() - start < patience.settle * 70
 }
 
-fn spelled(buttons: [Button]) -> Text { buttons.map(button => "{button.name}").join("") }
-
-type FewSessions = Int where 1 <= it <= 4
 type Faults = List<(Clicks, Fault)> where it.size <= 3
 
 // The model: a recipe that passes through a lasting fault is kept, the first such fault on its way
