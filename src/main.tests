@@ -9,65 +9,43 @@ import server/scenarios {
   run_command, start_command, wait, write_file,
 }
 import ./app_model { Design, Links, Place, Step }
+import ./command/sample_apps {
+  acme, acme_manual, acme_names, acme_pictures, mail_manual, settings_and_team, small_app,
+  with_acme, with_mailroom, with_small_app,
+}
 import ./samples { Button, FewSessions, Recipes }
 
-const recipes = """
-  undo click Settings -> back
-  undo click Billing -> back
-  picture home
-  picture settings
-    click Settings
-  picture billing
-    click Settings
-    click Billing
-  picture paid
-    click Settings
-    click Billing
-    click Pay
-  picture help
-    click Help
-  """
+pub const command = "manual app shots"
 
-const acme = `
-  {
-    "name": "Acme", "start": "home", "sign_up_ms": 300,
-    "screens": {
-      "home": {
-        "title": "Home",
-        "buttons": [{"label": "Settings", "opens": "settings"}, {"label": "Help", "opens": "help"}]
-      },
-      "settings": {"title": "Your settings", "buttons": [{"label": "Billing", "opens": "billing"}]},
-      "billing": {
-        "title": "Your bill", "load_ms": 400, "slide_ms": 150, "text": ["Paid: {paid}"],
-        "buttons": [{"label": "Pay", "sets": {"paid": "yes"}}]
-      },
-      "help": {"title": "Ask us"}
-    }
-  }
-  `
-
-const names: List<Text> = ["home", "settings", "billing", "paid", "help"]
-const command = "manual app shots"
-
-fn with_tool(scene: fn()) {
-  scenarios.run(main, autostart: false, files: [("manual", recipes), ("app", acme)], scene)
+pub fn with_tool(files: [(Str, [u8])] = [], scene: fn()) {
+  scenarios.run(main, autostart: false, files: files, scene)
 }
 
-fn printed(exit_code: u8, lines: [Str]) -> CommandResult {
+pub fn printed(exit_code: u8, lines: [Str]) -> CommandResult {
   CommandResult { exit_code, stdout: lines.map(line => "{line}\n").join("") }
 }
 
-fn refusal(message: Str) -> CommandResult {
+pub fn refusal(message: Str) -> CommandResult {
   CommandResult { exit_code: 2, stderr: "retake: {message}\n" }
 }
 
-fn picture(name: Str) -> Text { read_file("shots/{name}.svg") else "no file" }
+pub fn picture(name: Str) -> Text { read_file("shots/{name}.svg") else "no file" }
 
-fn all_pictures() -> List<Text> { names.map(name => picture(name)) }
+// Runs one session on a manual and an app's screens, and also returns how often it signed up.
+pub fn run_alone(manual: Str, screens: Str, options: Str = "") -> (CommandResult, Int) {
+  write_file("manual.txt", manual)
+  write_file(
+    "app",
+    `{"name": "Acme", "start": "home", "values": {"unread": "3"}, "screens": ` + screens + "}",
+  )
+  earlier = Browser.reset.calls.size
+  result = run_command("manual.txt app shots -j 1 --settle 4ms {options}".trim())
+  (result, Browser.reset.calls.size - earlier)
+}
 
 test "pictures are new at first, then unchanged, and new again where the design changes"
     with scenarios {
-  with_tool(() => {
+  with_acme(() => {
     expect run_command(command) == printed(0, [
       "new        home",
       "new        settings",
@@ -94,7 +72,7 @@ test "pictures are new at first, then unchanged, and new again where the design 
 }
 
 test "a broken step is reported once, and the old pictures beneath it stay" with scenarios {
-  with_tool(() => {
+  with_acme(() => {
     write_file("shots/billing.svg", "old")
     write_file("app", acme.replace(`"Billing"`, `"Plans"`))
     expect run_command(command) == printed(1, [
@@ -111,7 +89,7 @@ test "a broken step is reported once, and the old pictures beneath it stay" with
 }
 
 test "a hang and a crash change no picture" with scenarios {
-  with_tool(() => {
+  with_acme(() => {
     expect run_command(command).exit_code == 0
     write_file(
       "app",
@@ -122,7 +100,7 @@ test "a hang and a crash change no picture" with scenarios {
 }
 
 test "a session that crashes while its screen settles changes no picture" with scenarios {
-  with_tool(() => {
+  with_acme(() => {
     expect run_command(command).exit_code == 0
     Browser.look.answer_next(:gone)
     expect run_command(command).stdout.ends_with("0 new, 5 unchanged, 0 broken steps\n")
@@ -142,7 +120,7 @@ test "each kind of lasting trouble is named" with scenarios {
     (`"Ask us"`, `"Ask us", "slide_ms": 9000`, "click Help: the screen didn't settle (1 picture"),
     ("300", "9000", "a fresh account: it timed out (5 pictures"),
   )
-  with_tool(() => {
+  with_acme(() => {
     write_file("app", acme.replace(from, to))
     result = run_command(command)
     expect result.exit_code == 1
@@ -154,9 +132,9 @@ test "each kind of lasting trouble is named" with scenarios {
 }
 
 test "an undo that doesn't undo is reported, and spoils no picture" with scenarios {
-  with_tool(() => {
+  with_acme(() => {
     expect run_command(command).exit_code == 0
-    write_file("manual", "{recipes}\nundo click Pay -> back")
+    write_file("manual", "{acme_manual}\nundo click Pay -> back")
     result = run_command("{command} -j 1")
     expect result.exit_code == 0
     expect result.stdout.lines().last_items(2) == [
@@ -168,7 +146,7 @@ test "an undo that doesn't undo is reported, and spoils no picture" with scenari
 
 test "a recipe's `back` goes where it would in a fresh account, whatever was undone before"
     with scenarios {
-  with_tool(() => {
+  with_acme(() => {
     // Cancel brings back the earlier screen, but leaves the bill in the history.
     write_file(
       "app",
@@ -192,47 +170,8 @@ test "a recipe's `back` goes where it would in a fresh account, whatever was und
   })
 }
 
-// Opening the inbox marks the mail as read, which only two other screens show.
-const mailroom = `
-  {
-    "name": "Mailroom", "start": "home", "values": {"unread": "3"},
-    "screens": {
-      "home": {
-        "title": "Home",
-        "buttons": [
-          {"label": "Alerts", "opens": "alerts"},
-          {"label": "Inbox", "opens": "inbox", "sets": {"unread": "0"}},
-          {"label": "Status", "opens": "status"},
-          {"label": "Summary", "opens": "summary"},
-          {"label": "Wizard", "opens": "wizard"}
-        ]
-      },
-      "alerts": {"title": "Alerts"},
-      "inbox": {"title": "Inbox"},
-      "wizard": {"title": "Wizard"},
-      "status": {"title": "Status", "text": ["Unread {unread}"]},
-      "summary": {"title": "Summary", "text": ["{unread} waiting"]}
-    }
-  }
-  `
-
 const trusting = "{command} -j 1 --settle 4ms"
 const checking = "{trusting} --check-undos"
-
-// A picture of each button's screen, and `back` as the undo of each that's undoable.
-fn mail_manual(pictured: [Str], undoable: [Str]) -> Text {
-  undos = undoable.map(label => "undo click {label} -> back\n")
-  pictures = pictured.map(label => "picture {label.lower_ascii()}\n  click {label}\n")
-  (undos + pictures).join("")
-}
-
-fn with_mailroom(scene: fn()) {
-  with_tool(() => {
-    write_file("app", mailroom)
-    write_file("manual", mail_manual(["Inbox", "Status"], undoable: ["Inbox", "Status"]))
-    scene()
-  })
-}
 
 test "--check-undos names a picture that an undo spoiled, and saves the true one" with scenarios {
   spoiled = "spoiled    status: after undoing click Inbox"
@@ -602,7 +541,7 @@ test "a mistake in a routine is refused before the folder is touched" with scena
       "1103: writing out the pictures would take more than 100,000 lines of routines",
     ),
   )
-  with_tool(() => {
+  with_acme(() => {
     write_file("manual", text)
 
     // Touching this folder would be refused with another message.
@@ -625,22 +564,10 @@ test "a message that lists the kinds of line offers routines and `do` just where
     ("undo click A -> do b", "1: {actions} or 'back'"),
     ("routine a\n  undo do b -> back", "2: {actions} or 'back'"),
   )
-  with_tool(() => {
+  with_acme(() => {
     write_file("manual", text)
     expect run_command(command) == refusal("manual:{message}")
   })
-}
-
-// Runs one session on a manual and an app's screens, and also returns how often it signed up.
-fn run_alone(manual: Str, screens: Str, options: Str = "") -> (CommandResult, Int) {
-  write_file("manual.txt", manual)
-  write_file(
-    "app",
-    `{"name": "Acme", "start": "home", "values": {"unread": "3"}, "screens": ` + screens + "}",
-  )
-  earlier = Browser.reset.calls.size
-  result = run_command("manual.txt app shots -j 1 --settle 4ms {options}".trim())
-  (result, Browser.reset.calls.size - earlier)
 }
 
 test "a `back`, a `fill` and a `click` that fail cost no sign-up" with scenarios {
@@ -895,7 +822,7 @@ fn seconds_with(options: Str) -> Int {
 
 test "the work is divided among as many sessions as --sessions says" with scenarios {
   (options, seconds) = each(("-j 1", 16), ("--sessions 2", 8), ("", 4), ("-j 8", 2))
-  with_tool(() => {
+  with_acme(() => {
     // With no undo, each of these takes a fresh account, and so about a second.
     write_file("manual", List.filled_by(16, n => "picture p{n}\n  fill N = {n}\n").join(""))
     write_file("app", acme.replace("300", "800").replace(`"Home",`, `"Home", "fields": ["N"],`))
@@ -905,7 +832,7 @@ test "the work is divided among as many sessions as --sessions says" with scenar
 
 test "each screen on the way is watched for as long as --settle says" with scenarios {
   (options, seconds) = each(("", 0), ("--settle 1s", 2), ("--settle 20s --timeout 1m", 40))
-  with_tool(() => {
+  with_acme(() => {
     write_file("manual", "picture help\n  click Help")
     expect seconds_with(options) == seconds
   })
@@ -913,7 +840,7 @@ test "each screen on the way is watched for as long as --settle says" with scena
 
 test "an action that hangs is waited for as long as --timeout says" with scenarios {
   (options, seconds) = each(("", 5), ("--timeout 1s", 1), ("--timeout 1m", 60))
-  with_tool(() => {
+  with_acme(() => {
     write_file("manual", "picture help\n  click Help")
     write_file("app", acme.replace(`"label": "Help"`, `"label": "Help", "hangs": 1`))
     expect seconds_with(options) == seconds
@@ -921,7 +848,7 @@ test "an action that hangs is waited for as long as --timeout says" with scenari
 }
 
 test "a picture that can't be saved doesn't stop the others" with scenarios {
-  with_tool(() => {
+  with_acme(() => {
     write_file("shots/home.svg/inside", "")
     result = run_command(command)
     expect result.exit_code == 3
@@ -931,7 +858,7 @@ test "a picture that can't be saved doesn't stop the others" with scenarios {
 }
 
 test "lost work exits with 3, even if a step is broken too" with scenarios {
-  with_tool(() => {
+  with_acme(() => {
     write_file("app", acme.replace(`"Billing"`, `"Plans"`))
     unread = start_command(command)
     unread.close_output()
@@ -945,7 +872,7 @@ test "lost work exits with 3, even if a step is broken too" with scenarios {
 }
 
 test "a picture is new if its file differs by a single byte" with scenarios {
-  with_tool(() => {
+  with_acme(() => {
     expect run_command(command).exit_code == 0
     image = picture("help")
     write_file(
@@ -961,7 +888,7 @@ test "a picture is new if its file differs by a single byte" with scenarios {
 test "pictures whose names nearly match each get their own file" with scenarios {
   long = "x".repeat(200)
   (taken, kept) = each(("a-b", "a_b"), ("a_b", "a-b"), ("01", "1"), ("{long}a", "{long}b"))
-  with_tool(() => {
+  with_acme(() => {
     write_file("shots/{kept}.svg", "old")
     write_file("manual", "picture {taken}\npicture {kept}\n  click Absent")
     expect run_command(command).exit_code == 1
@@ -971,7 +898,7 @@ test "pictures whose names nearly match each get their own file" with scenarios 
 
 test "files that the manual doesn't name are left alone" with scenarios {
   others = ["shots/retired.svg", "shots/home.png", "shots/home", "shots/old/home.svg"]
-  with_tool(() => {
+  with_acme(() => {
     for path in others { write_file(path, "mine") }
     expect run_command(command).exit_code == 0
     expect others.all(path => read_file(path) == "mine")
@@ -979,19 +906,19 @@ test "files that the manual doesn't name are left alone" with scenarios {
 }
 
 test "a run that's stopped while a session is still working changes no picture" with scenarios {
-  with_tool(() => {
-    for name in names { write_file("shots/{name}.svg", "old") }
+  with_acme(() => {
+    for name in acme_names { write_file("shots/{name}.svg", "old") }
     write_file("app", acme.replace(`"label": "Pay"`, `"label": "Pay", "hangs": 1`))
     process = start_command("{command} --timeout 1m")
     wait(30s)
     process.signal(each(unix.SignalKind.kill, :int))
     expect process.wait_for_exit(1s) is some(code) and code != 0
-    expect all_pictures().all(image => image == "old")
+    expect acme_pictures().all(image => image == "old")
   })
 }
 
 test "a manual may have no pictures" with scenarios {
-  with_tool(() => {
+  with_acme(() => {
     write_file("manual", "")
     expect run_command(command) == printed(0, ["0 new, 0 unchanged, 0 broken steps"])
   })
@@ -999,13 +926,13 @@ test "a manual may have no pictures" with scenarios {
 
 test "--settle may be from 1ms to half the timeout" with scenarios {
   (settle, exit_code) = each(("999us", 2), ("1ms", 0), ("2500ms", 0), ("2501ms", 2))
-  with_tool(() => {
+  with_acme(() => {
     expect run_command("{command} --settle {settle}").exit_code == exit_code
   })
 }
 
 test "bad input is refused, with where it's wrong" with scenarios {
-  with_tool(() => {
+  with_acme(() => {
     expect run_command("absent app shots") == refusal("absent: no such file or folder")
     for option in ["-j 0", "--settle 0ms", "--settle 3s", "--timeout 0s"] {
       expect run_command("{command} {option}").exit_code == 2
@@ -1162,46 +1089,40 @@ test "with --check-undos, an app whose first button leaves a mark agrees with th
 }
 
 test "whatever fails, each picture is whole, and another run finishes the job" with scenarios {
-  with_tool(() => {
+  with_acme(() => {
     expect run_command(command).exit_code == 0
-    before = all_pictures()
+    before = acme_pictures()
 
     write_file("app", acme.replace("Acme", "Apex").replace(`"Pay"`, `"Pay", "crashes": 99`))
-    after = names.map(name => {
+    after = acme_names.map(name => {
       if name == "paid" { picture(name) } else { picture(name).replace("Acme", "Apex") }
     })
 
     first = simulate(() => run_command(command))
-    for index, image in all_pictures() { expect image == before[index] or image == after[index] }
-    for index, name in names {
+    for index, image in acme_pictures() { expect image == before[index] or image == after[index] }
+    for index, name in acme_names {
       if first.stdout.contains("new        {name}\n") { expect picture(name) == after[index] }
     }
 
     expect run_command(command).exit_code == 1
     power_loss()
-    expect all_pictures() == after
+    expect acme_pictures() == after
   })
 }
 
 test "two runs at once leave the pictures of one design" with scenarios {
-  with_tool(() => {
+  with_acme(() => {
     write_file("other", acme.replace("Acme", "Apex"))
     commands = [command, "manual other shots"]
     results = simulate(only: [], () => tasks.map(commands, line => run_command(line)))
     expect results.all(result => result.stdout.ends_with("5 new, 0 unchanged, 0 broken steps\n"))
-    expect all_pictures().count(image => image.contains("Apex")) is 0 | 5
+    expect acme_pictures().count(image => image.contains("Apex")) is 0 | 5
   })
 }
 
-fn small_app(name: Str) -> Text {
-  `{"name": "NAME", "start": "home", "screens": {"home": {"title": "Home"}}}`.replace("NAME", name)
-}
-
-// Two pictures of one screen keep a run short, so that many more orders can be tried.
+// The small app is in the file `app`, and another design of it is in `other`.
 fn with_two_small_designs(scene: fn()) {
-  with_tool(() => {
-    write_file("manual", "picture a\npicture b")
-    write_file("app", small_app("Acme"))
+  with_small_app(() => {
     write_file("other", small_app("Apex"))
     scene()
   })
@@ -1287,7 +1208,7 @@ fn start_waiting_run() -> HostProcess {
 }
 
 test "a run uses the manual and the app as they are when its turn comes" with scenarios {
-  with_two_small_designs(() => {
+  with_small_app(() => {
     second = start_waiting_run()
     write_file("app", small_app("Apex"))
     write_file("manual", "picture a\npicture b\npicture c")
@@ -1305,7 +1226,7 @@ test "a run whose input has gone wrong by its turn is refused, and changes no pi
     ("manual", some("picture a\npicture a"), "manual:2: another picture has this name\n"),
     ("manual", none, "manual: no such file or folder\n"),
   )
-  with_two_small_designs(() => {
+  with_small_app(() => {
     second = start_waiting_run()
     write_file("app", small_app("Apex"))
     if text is some(changed) { write_file(file, changed) } else { remove_file(file) }
@@ -1316,7 +1237,7 @@ test "a run whose input has gone wrong by its turn is refused, and changes no pi
 }
 
 test "a run whose input is wrong at the start is refused without waiting" with scenarios {
-  with_two_small_designs(() => {
+  with_small_app(() => {
     second = start_waiting_run()
     write_file("wrong", "nonsense")
     result = run_command(each("wrong app shots", "manual wrong shots"))
@@ -1334,7 +1255,7 @@ test "whichever run goes last, the folder ends up with the manual and the design
 ) with scenarios {
   set_time_limit(120s)
   slow = "{command} --settle 1s"
-  with_two_small_designs(() => {
+  with_small_app(() => {
     var version = 0, book = "picture p0\n", runs = List<HostProcess>()
     write_file("manual", book)
     for event in events + [:redesign, :start_run] {
@@ -1366,7 +1287,7 @@ test "whichever run goes last, the folder ends up with the manual and the design
 // A run that needn't wait has a turn too, which may come well after it first read its inputs.
 test "wherever a run is paused, it never replaces the pictures of a later design" with scenarios {
   operation = each(1..=60)
-  with_two_small_designs(() => {
+  with_small_app(() => {
     (first, second) = sim.pause_at_file_operation(
       operation,
       5s,
@@ -1398,7 +1319,7 @@ fn link_target(at: Path) -> Text? {
 
 test "a picture that's a link is refused, until it's renamed" with scenarios {
   target: Path = each("a.svg", "../outside.svg", "nothing.svg")
-  with_two_small_designs(() => {
+  with_small_app(() => {
     write_file("manual", "picture a\npicture h\n  click Absent")
     write_file("shots/a.svg", "old")
     write_file("outside.svg", "outside")
@@ -1454,7 +1375,7 @@ test "whatever is linked to what, and whenever, a run never changes what a kept 
 ) with scenarios {
   named = [2, 0, 3, 1]
   folder = if is_folder_linked { "linked" } else { "shots" }
-  with_two_small_designs(() => {
+  with_small_app(() => {
     make_link("linked", "shots")
     for slot, entry in entries {
       if entry is :file { write_file("shots/{slot}.svg", "old {slot}") }
@@ -1503,7 +1424,7 @@ test "whatever is linked to what, and whenever, a run never changes what a kept 
 
 test "a name that's too long for the disk is unsaved, and hides no link after it" with scenarios {
   long = "x".repeat(252)
-  with_two_small_designs(() => {
+  with_small_app(() => {
     write_file("manual", "picture {long}\npicture a")
     result = run_command(command)
     expect result.exit_code == 3
@@ -1517,7 +1438,7 @@ test "a name that's too long for the disk is unsaved, and hides no link after it
 
 test "a link is refused if the manual names it by the time that the run's turn comes"
     with scenarios {
-  with_two_small_designs(() => {
+  with_small_app(() => {
     second = start_waiting_run()
     make_link("shots/h.svg", "a.svg")
     write_file("manual", "picture a\npicture h")
@@ -1525,18 +1446,6 @@ test "a link is refused if the manual names it by the time that the run's turn c
     expect second.stderr() == "{waiting}retake: shots/h.svg: {is_a_link}\n"
   })
 }
-
-const settings_and_team = `
-  {
-    "home": {
-      "title": "Home",
-      "buttons": [{"label": "Settings", "opens": "settings"}, {"label": "Team", "opens": "team"}]
-    },
-    "settings": {"title": "Settings", "buttons": [{"label": "Edit", "opens": "edit"}]},
-    "edit": {"title": "Edit", "buttons": [{"label": "Cancel", "opens": "settings"}]},
-    "team": {"title": "Team"}
-  }
-  `
 
 test "a lone CR ends a line, even a comment's" with scenarios {
   with_tool(() => {
