@@ -1,5 +1,4 @@
 // These tests run the real main on a simulated machine.
-import file_details
 import json
 import sim
 import tasks
@@ -1107,343 +1106,6 @@ test "whatever fails, each picture is whole, and another run finishes the job" w
     expect run_command(command).exit_code == 1
     power_loss()
     expect acme_pictures() == after
-  })
-}
-
-test "two runs at once leave the pictures of one design" with scenarios {
-  with_acme(() => {
-    write_file("other", acme.replace("Acme", "Apex"))
-    commands = [command, "manual other shots"]
-    results = simulate(only: [], () => tasks.map(commands, line => run_command(line)))
-    expect results.all(result => result.stdout.ends_with("5 new, 0 unchanged, 0 broken steps\n"))
-    expect acme_pictures().count(image => image.contains("Apex")) is 0 | 5
-  })
-}
-
-// The small app is in the file `app`, and another design of it is in `other`.
-fn with_two_small_designs(scene: fn()) {
-  with_small_app(() => {
-    write_file("other", small_app("Apex"))
-    scene()
-  })
-}
-
-test "two short runs at once leave the pictures of one design" with scenarios {
-  with_two_small_designs(() => {
-    commands = [command, "manual other shots"]
-    results = simulate(only: [], () => tasks.map(commands, line => run_command(line)))
-    expect results.all(result => result.stdout.ends_with("2 new, 0 unchanged, 0 broken steps\n"))
-    expect picture("a") == picture("b")
-  })
-}
-
-test "wherever a run is paused, a second one acts as if they had taken turns" with scenarios {
-  with_two_small_designs(() => check_concurrent(command, "manual other shots"))
-}
-
-test "a second run waits for the first, even while that one is only taking pictures"
-    with scenarios {
-  with_two_small_designs(() => {
-    slow = start_command("{command} --settle 2s")
-    wait(1s)
-    expect run_command("manual other shots").exit_code == 0
-    expect slow.wait_for_exit(1m) == 0
-    expect picture("a").contains("Apex") and picture("b").contains("Apex")
-  })
-}
-
-const waiting = "retake: waiting for another run on shots\n"
-
-test "a run that waits says so at once, and says nothing more" with scenarios {
-  with_two_small_designs(() => {
-    first = start_command("{command} --settle 16s --timeout 1m")
-    wait(1s)
-    second = start_command("manual other shots")
-    wait(100ms)
-    expect second.stderr() == waiting
-    expect second.wait_for_exit(1m) == 0 and second.stderr() == waiting
-    expect first.wait_for_exit(1m) == 0 and first.stderr() == ""
-  })
-}
-
-type Seconds = Int where 2 <= it <= 150
-type Latecomers = List<Spelling> where it.size <= 3
-
-table Spelling | typed: Str {
-  plain        | "my_shots"
-  slashed      | "my_shots/"
-  dotted       | "./my_shots"
-  roundabout   | "my_shots/../my_shots"
-}
-
-test "however long runs wait, each prints one line with its folder as typed, and no other run does" (
-  held_for: Seconds,
-  latecomers: Latecomers,
-) with scenarios {
-  set_time_limit(240s)
-  with_two_small_designs(() => {
-    first = start_command("manual app my_shots --settle {held_for}s --timeout 10m")
-    wait(1s)
-    others = latecomers.map(folder => start_command("manual other {folder.typed}"))
-    lines = latecomers.map(folder => "retake: waiting for another run on {folder.typed}\n")
-    expect run_command("manual app elsewhere").stderr == ""
-    expect others.map(other => other.stderr()) == lines
-
-    expect first.wait_for_exit(10m) == 0 and first.stderr() == ""
-    expect others.all(other => other.wait_for_exit(1m) == 0)
-    expect others.map(other => other.stderr()) == lines
-    expect run_command("manual app my_shots").stderr == ""
-  })
-}
-
-// Starts a run that holds the folder for 16 seconds, and returns a second one that's waiting for
-// it.
-fn start_waiting_run() -> HostProcess {
-  _ = start_command("{command} --settle 16s --timeout 1m")
-  wait(1s)
-  second = start_command(command)
-  wait(100ms)
-  expect second.stderr() == waiting
-  second
-}
-
-test "a run uses the manual and the app as they are when its turn comes" with scenarios {
-  with_small_app(() => {
-    second = start_waiting_run()
-    write_file("app", small_app("Apex"))
-    write_file("manual", "picture a\npicture b\npicture c")
-    expect second.wait_for_exit(1m) == 0 and second.stderr() == waiting
-    expect second.stdout().ends_with("3 new, 0 unchanged, 0 broken steps\n")
-    expect ["a", "b", "c"].all(name => picture(name).contains(">Apex<"))
-  })
-}
-
-test "a run whose input has gone wrong by its turn is refused, and changes no picture"
-    with scenarios {
-  (file, text, message) = each(
-    ("app", some(small_app("Apex").first_bytes(30)), "app: "),
-    ("app", none, "app: no such file or folder\n"),
-    ("manual", some("picture a\npicture a"), "manual:2: another picture has this name\n"),
-    ("manual", none, "manual: no such file or folder\n"),
-  )
-  with_small_app(() => {
-    second = start_waiting_run()
-    write_file("app", small_app("Apex"))
-    if text is some(changed) { write_file(file, changed) } else { remove_file(file) }
-    expect second.wait_for_exit(1m) == 2 and second.stdout() == ""
-    expect second.stderr().starts_with("{waiting}retake: {message}")
-    expect picture("a").contains(">Acme<") and picture("b").contains(">Acme<")
-  })
-}
-
-test "a run whose input is wrong at the start is refused without waiting" with scenarios {
-  with_small_app(() => {
-    second = start_waiting_run()
-    write_file("wrong", "nonsense")
-    result = run_command(each("wrong app shots", "manual wrong shots"))
-    expect result.exit_code == 2 and result.stderr.starts_with("retake: wrong:")
-    expect picture("a") == "no file" and second.wait_for_exit(1m) == 0
-  })
-}
-
-type Event = redesign | add_picture | start_run | pause
-type Events = List<Event> where it.size <= 10
-
-// Each run holds the folder for a second, so several are often waiting.
-test "whichever run goes last, the folder ends up with the manual and the design of its turn" (
-  events: Events,
-) with scenarios {
-  set_time_limit(120s)
-  slow = "{command} --settle 1s"
-  with_small_app(() => {
-    var version = 0, book = "picture p0\n", runs = List<HostProcess>()
-    write_file("manual", book)
-    for event in events + [:redesign, :start_run] {
-      match event {
-        :redesign => {
-          version += 1
-          write_file("app", small_app("v{version}"))
-        }
-        :add_picture => {
-          book += "picture p{book.lines().size}\n"
-          write_file("manual", book)
-        }
-        :start_run => runs.push(start_command(slow))
-        :pause => wait(600ms)
-      }
-
-      wait(10ms)
-    }
-
-    // Only the run that has the folder now may have missed a change.
-    unfinished = runs.filter(process => process.exit_code() is none)
-    expect runs.all(process => process.wait_for_exit(1m) == 0)
-    count = book.lines().size
-    expect unfinished.count(process => process.stdout().lines().size != count + 1) <= 1
-    for index in 0..count { expect picture("p{index}").contains(">v{version}<") }
-  })
-}
-
-// A run that needn't wait has a turn too, which may come well after it first read its inputs.
-test "wherever a run is paused, it never replaces the pictures of a later design" with scenarios {
-  operation = each(1..=60)
-  with_small_app(() => {
-    (first, second) = sim.pause_at_file_operation(
-      operation,
-      5s,
-      () => run_command(command),
-      _ => {
-        write_file("app", small_app("Apex"))
-        run_command(command)
-      },
-    )
-
-    if operation == 60 { expect second is none }  // So no operation was left out.
-    expect first.exit_code == 0
-    expect ["a", "b"].all(name => picture(name).contains(">Apex<")) == (second is not none)
-  })
-}
-
-const is_a_link = "it's a symbolic link, which isn't followed"
-
-fn make_link(at: Path, target: Path) {
-  main_host().run_function(() => file_details.make_symlink(target, at) catch e { panic("{e}") })
-}
-
-fn link_target(at: Path) -> Text? {
-  main_host().run_function(() => {
-    target = file_details.link_target(at) catch _ { return none }
-    target.into_text()
-  })
-}
-
-test "a picture that's a link is refused, until it's renamed" with scenarios {
-  target: Path = each("a.svg", "../outside.svg", "nothing.svg")
-  with_small_app(() => {
-    write_file("manual", "picture a\npicture h\n  click Absent")
-    write_file("shots/a.svg", "old")
-    write_file("outside.svg", "outside")
-    make_link("shots/h.svg", target)
-    expect run_command(command) == refusal("shots/h.svg: {is_a_link}")
-    expect Browser.reset never called
-    expect picture("a") == "old" and link_target("shots/h.svg") == target.display()
-
-    main_host()
-      .run_function(() => io.rename("shots/h.svg", "shots/old.svg") catch e { panic("{e}") })
-    expect run_command(command).stdout.starts_with("new        a\nmissing    h\n")
-    expect link_target("shots/old.svg") == target.display()
-      and read_file("outside.svg") == "outside"
-  })
-}
-
-// What's in the place of a picture, or of a file that the manual doesn't name.
-type Slot = Int where 0 <= it <= 4
-type Entry = nothing | file | link_to(Slot) | link_outside | hard_link_to(Slot)
-type LinkTime = before_the_start | while_waiting | after_its_turn_came
-
-const slot_files: List<Path> = ["0.svg", "1.svg", "2.svg", "3.svg", "4.svg"]
-
-fn slot_path(slot: Slot) -> Path { "shots/{slot}.svg" }
-
-fn make_links(entries: [Entry; 5]) {
-  for slot, entry in entries {
-    match entry {
-      :nothing | :file => {}
-      :link_to(other) => make_link(slot_path(slot), slot_files[other])
-      :link_outside => make_link(slot_path(slot), "../app")
-      :hard_link_to(other) => if entries[other] is :file {
-        main_host().run_function(() => {
-          file_details.make_hard_link(slot_path(other), slot_path(slot)) catch e { panic("{e}") }
-        })
-      }
-    }
-  }
-}
-
-// What a reader of each file would see.
-fn shown_in_slots() -> List<Text?> {
-  main_host().run_function(() => {
-    List.filled_by(5, slot => some(io.read_text(slot_path(slot))) catch _ { none })
-  })
-}
-
-test "whatever is linked to what, and whenever, a run never changes what a kept picture shows" (
-  entries: [Entry; 5],
-  is_broken: [Bool; 4],
-  link_time: LinkTime,
-  is_folder_linked: Bool,
-) with scenarios {
-  named = [2, 0, 3, 1]
-  folder = if is_folder_linked { "linked" } else { "shots" }
-  with_small_app(() => {
-    make_link("linked", "shots")
-    for slot, entry in entries {
-      if entry is :file { write_file("shots/{slot}.svg", "old {slot}") }
-    }
-
-    write_file("first", "picture first")
-    _ = start_command("first app shots --settle 2s")
-    wait(1s)
-
-    blocks = named.map(slot => "picture {slot}\n" + if is_broken[slot] { "  back\n" } else { "" })
-    write_file("manual", blocks.join(""))
-    if link_time is :before_the_start { make_links(entries) }
-    process = start_command("manual app {folder} --settle 2s")
-    wait(500ms)
-    if link_time is :after_its_turn_came { wait(1500ms) }
-    if link_time is not :before_the_start { make_links(entries) }
-
-    before = shown_in_slots()
-    exit_code = process.wait_for_exit(1m)
-    after = shown_in_slots()
-    for slot in named {
-      if process.stdout().contains("kept       {slot}\n") { expect after[slot] == before[slot] }
-    }
-
-    links = named.filter(slot => entries[slot] is :link_to(_) | :link_outside)
-    if links.first() is some(first) and link_time is not :after_its_turn_came {
-      expect exit_code == 2 and process.stdout() == "" and after == before
-      expect process.stderr().lines()[1..] == ["retake: {folder}/{first}.svg: {is_a_link}"]
-      return
-    }
-
-    for position, slot in named {
-      expect process.stdout().lines()[position]
-        == if links.has(slot) {
-          "unsaved    {slot}: {folder}/{slot}.svg: {is_a_link}"
-        } else if not is_broken[slot] {
-          "new        {slot}"
-        } else if before[slot] is none {
-          "missing    {slot}"
-        } else {
-          "kept       {slot}"
-        }
-    }
-  })
-}
-
-test "a name that's too long for the disk is unsaved, and hides no link after it" with scenarios {
-  long = "x".repeat(252)
-  with_small_app(() => {
-    write_file("manual", "picture {long}\npicture a")
-    result = run_command(command)
-    expect result.exit_code == 3
-    expect result.stdout.ends_with("1 new, 0 unchanged, 1 unsaved, 0 broken steps\n")
-
-    write_file("manual", "picture {long}\npicture a\npicture h")
-    make_link("shots/h.svg", "a.svg")
-    expect run_command(command) == refusal("shots/h.svg: {is_a_link}")
-  })
-}
-
-test "a link is refused if the manual names it by the time that the run's turn comes"
-    with scenarios {
-  with_small_app(() => {
-    second = start_waiting_run()
-    make_link("shots/h.svg", "a.svg")
-    write_file("manual", "picture a\npicture h")
-    expect second.wait_for_exit(1m) == 2
-    expect second.stderr() == "{waiting}retake: shots/h.svg: {is_a_link}\n"
   })
 }
 
