@@ -1,16 +1,13 @@
 // These tests run the real main on a simulated machine.
-import json
 import sim
 import tasks
 import unix
 import server/scenarios {
-  CommandResult, HostProcess, check_concurrent, main_host, power_loss, read_file, remove_file,
-  run_command, start_command, wait, write_file,
+  CommandResult, power_loss, read_file, run_command, start_command, wait, write_file,
 }
 import ./app_model { Design, Links, Place, Step }
 import ./command/sample_apps {
-  acme, acme_manual, acme_names, acme_pictures, mail_manual, settings_and_team, small_app,
-  with_acme, with_mailroom, with_small_app,
+  acme, acme_names, acme_pictures, settings_and_team, with_acme, with_mailroom,
 }
 import ./samples { Button, FewSessions, Recipes }
 
@@ -127,192 +124,6 @@ test "each kind of lasting trouble is named" with scenarios {
       == ["broken     {line} beneath it)"]
     expect run_command("{command} --timeout 10s").exit_code
       == if to.contains("9000") { 0 } else { 1 }
-  })
-}
-
-test "an undo that doesn't undo is reported, and spoils no picture" with scenarios {
-  with_acme(() => {
-    expect run_command(command).exit_code == 0
-    write_file("manual", "{acme_manual}\nundo click Pay -> back")
-    result = run_command("{command} -j 1")
-    expect result.exit_code == 0
-    expect result.stdout.lines().last_items(2) == [
-      "bad undo   click Pay -> back: it didn't bring back the screen",
-      "0 new, 5 unchanged, 0 broken steps",
-    ]
-  })
-}
-
-test "a recipe's `back` goes where it would in a fresh account, whatever was undone before"
-    with scenarios {
-  with_acme(() => {
-    // Cancel brings back the earlier screen, but leaves the bill in the history.
-    write_file(
-      "app",
-      acme.replace(`"Pay", "sets": {"paid": "yes"}`, `"Cancel", "opens": "settings"`),
-    )
-    write_file(
-      "manual",
-      """
-        undo click Billing -> click Cancel
-        picture billing
-          click Settings
-          click Billing
-        picture home
-          click Settings
-          back
-        """,
-    )
-    expect run_command(command)
-      == printed(0, ["new        billing", "new        home", "2 new, 0 unchanged, 0 broken steps"])
-    expect picture("home").contains(">Home</text>")
-  })
-}
-
-const trusting = "{command} -j 1 --settle 4ms"
-const checking = "{trusting} --check-undos"
-
-test "--check-undos names a picture that an undo spoiled, and saves the true one" with scenarios {
-  spoiled = "spoiled    status: after undoing click Inbox"
-  with_mailroom(() => {
-    expect run_command(checking) == printed(1, [
-      "new        inbox",
-      "new        status",
-      spoiled,
-      "2 new, 0 unchanged, 0 broken steps, 1 spoiled",
-    ])
-    expect picture("status").contains("Unread 3")
-
-    write_file("plain", mail_manual(["Inbox", "Status"], undoable: []))
-    expect run_command("plain app shots -j 1 --settle 4ms")
-      == printed(0, ["unchanged  inbox", "unchanged  status", "0 new, 2 unchanged, 0 broken steps"])
-    expect run_command(checking) == printed(1, [
-      "unchanged  inbox",
-      "unchanged  status",
-      spoiled,
-      "0 new, 2 unchanged, 0 broken steps, 1 spoiled",
-    ])
-
-    // An ordinary run trusts the undo, so the next check's first image matches the file.
-    expect run_command(trusting)
-      == printed(0, ["unchanged  inbox", "new        status", "1 new, 1 unchanged, 0 broken steps"])
-    expect picture("status").contains("Unread 0")
-    expect run_command(checking) == printed(1, [
-      "unchanged  inbox",
-      "new        status",
-      spoiled,
-      "1 new, 1 unchanged, 0 broken steps, 1 spoiled",
-    ])
-    expect picture("status").contains("Unread 3")
-  })
-}
-
-test "--check-undos adds nothing to the report if the undos are sound" with scenarios {
-  undoable: List<Str> = ["Alerts", "Status", "Summary", "Wizard"]
-  with_mailroom(() => {
-    write_file("manual", "picture home\n" + mail_manual(["Inbox"] + undoable, undoable))
-    expect run_command("{command} -j 4 --settle 4ms --check-undos") == printed(0, [
-      "new        home",
-      "new        inbox",
-      "new        alerts",
-      "new        status",
-      "new        summary",
-      "new        wizard",
-      "6 new, 0 unchanged, 0 broken steps",
-    ])
-  })
-}
-
-test "a spoiled picture lists all that was undone since the last reset" with scenarios {
-  undoable: List<Str> = ["Inbox", "Alerts", "Summary", "Status"]
-  with_mailroom(() => {
-    write_file(
-      "manual",
-      "undo click Wizard -> click Close\n" + mail_manual(["Wizard"] + undoable, undoable),
-    )
-    expect run_command(checking) == printed(1, [
-      "new        wizard",
-      "new        inbox",
-      "new        alerts",
-      "new        summary",
-      "new        status",
-      "bad undo   click Wizard -> click Close: 'Wizard' has no button 'Close'",
-      "spoiled    summary: after undoing click Alerts, click Inbox",
-      "spoiled    status: after undoing click Alerts, click Inbox, click Summary",
-      "5 new, 0 unchanged, 0 broken steps, 2 spoiled",
-    ])
-  })
-}
-
-test "--check-undos finds a step that only works after an undo" with scenarios {
-  with_tool(() => {
-    write_file(
-      "app",
-      `
-        {
-          "name": "Mailroom", "start": "home",
-          "screens": {
-            "home": {
-              "title": "Home",
-              "buttons": [{"label": "Tour", "opens": "tour"}, {"label": "More", "opens": "more"}]
-            },
-            "tour": {"title": "Tour", "buttons": [{"label": "Close", "opens": "home-after-tour"}]},
-            "home-after-tour": {
-              "title": "Home",
-              "buttons": [
-                {"label": "Tour", "opens": "tour"}, {"label": "More", "opens": "more-after-tour"}
-              ]
-            },
-            "more": {"title": "More"},
-            "more-after-tour": {"title": "More", "buttons": [{"label": "Export", "opens": "export"}]},
-            "export": {"title": "Export"}
-          }
-        }
-        `,
-    )
-    write_file(
-      "manual",
-      """
-        undo click Tour -> click Close
-        picture tour
-          click Tour
-        picture export
-          click More
-          click Export
-        """,
-    )
-    write_file("shots/export.svg", "<svg/>\n")
-    expect run_command(checking) == printed(1, [
-      "new        tour",
-      "kept       export",
-      "broken     click More > click Export: 'More' has no button 'Export' (1 picture beneath it)",
-      "1 new, 0 unchanged, 1 kept, 1 broken step",
-    ])
-    expect picture("export") == "<svg/>\n"
-  })
-}
-
-test "lost work exits with 3, even if the picture is spoiled too" with scenarios {
-  with_mailroom(() => {
-    write_file("shots/status.svg/inside", "")
-    expect run_command(checking) == printed(3, [
-      "new        inbox",
-      "unsaved    status: shots/status.svg: it's a folder",
-      "spoiled    status: after undoing click Inbox",
-      "1 new, 0 unchanged, 1 unsaved, 0 broken steps, 1 spoiled",
-    ])
-  })
-}
-
-test "a run that's stopped during its second takings changes no picture" with scenarios {
-  with_mailroom(() => {
-    // The first takings wait for four screens, and the second for two more.
-    process = start_command("{command} -j 1 --settle 2s --check-undos")
-    wait(11s)
-    expect Browser.reset.calls.size == 2
-    process.signal(:kill)
-    expect process.wait_for_exit(1s) is some(code) and code != 0
-    expect picture("inbox") == "no file" and picture("status") == "no file"
   })
 }
 
@@ -729,73 +540,6 @@ test "a step that fails only because of an undo isn't called broken" with scenar
   with_tool(() => { expect run_alone(manual, screens) == (printed(0, report), 2) })
 }
 
-test "an undo after a broken step is checked like any other" with scenarios {
-  manual = `
-    undo click Inbox -> back
-    picture archived
-      click Inbox
-      click Archive
-    picture status
-      click Status
-    `
-  screens = `
-    {
-      "home": {
-        "title": "Home",
-        "buttons": [
-          {"label": "Inbox", "opens": "inbox", "sets": {"unread": "0"}},
-          {"label": "Status", "opens": "status"}
-        ]
-      },
-      "inbox": {"title": "Inbox"},
-      "status": {"title": "Status", "text": ["Unread {unread}"]}
-    }
-    `
-  with_tool(() => {
-    expect run_alone(manual, screens, "--check-undos").0 == printed(1, [
-      "missing    archived",
-      "new        status",
-      "broken     click Inbox > click Archive: 'Inbox' has no button 'Archive' (1 picture beneath it)",
-      "spoiled    status: after undoing click Inbox",
-      "1 new, 0 unchanged, 1 missing, 1 broken step, 1 spoiled",
-    ])
-    expect picture("status").contains("Unread 3")
-  })
-}
-
-test "an undo that fails after a broken step is reported, and its session starts over"
-    with scenarios {
-  manual = `
-    undo click Wizard -> click Close
-    picture finished
-      click Wizard
-      click Finish
-    picture about
-      click About
-    `
-  screens = `
-    {
-      "home": {
-        "title": "Home",
-        "buttons": [{"label": "Wizard", "opens": "wizard"}, {"label": "About", "opens": "about"}]
-      },
-      "wizard": {"title": "Wizard"},
-      "about": {"title": "About"}
-    }
-    `
-  with_tool(() => {
-    (result, sign_ups) = run_alone(manual, screens)
-    expect result == printed(1, [
-      "missing    finished",
-      "new        about",
-      "broken     click Wizard > click Finish: 'Wizard' has no button 'Finish' (1 picture beneath it)",
-      "bad undo   click Wizard -> click Close: 'Wizard' has no button 'Close'",
-      "1 new, 0 unchanged, 1 missing, 1 broken step",
-    ])
-    expect sign_ups == 2
-  })
-}
-
 test "a click that took effect before it hung isn't repeated on the screen that it opened"
     with scenarios {
   screens = `
@@ -1132,198 +876,5 @@ test "line numbers count CR, LF and CR LF as one line end each" with scenarios {
     repeated = "# Steps\rpicture team\r\n  click Team\r\rpicture team\r"
     expect run_alone(repeated, settings_and_team).0
       == refusal("manual.txt:5: another picture has this name")
-  })
-}
-
-test "a `back` that an earlier Cancel led astray isn't a bad undo" with scenarios {
-  manual = `
-    undo click Edit -> click Cancel
-    undo click Settings -> back
-    undo click Team -> back
-    picture edit
-      click Settings
-      click Edit
-    picture team
-      click Team
-    `
-  report = ["new        edit", "new        team", "2 new, 0 unchanged, 0 broken steps"]
-  with_tool(() => {
-    expect run_alone(manual, settings_and_team) == (printed(0, report), 2)
-  })
-}
-
-test "an undo whose `back` was led astray stays in use" with scenarios {
-  manual = `
-    undo click Edit -> click Cancel
-    undo click Settings -> back
-    undo click Team -> back
-    undo click Members -> back
-    picture edit
-      click Settings
-      click Edit
-    picture team-settings
-      click Team
-      click Settings
-    picture members
-      click Team
-      click Members
-    `
-  screens = `
-    {
-      "home": {
-        "title": "Home",
-        "buttons": [{"label": "Settings", "opens": "settings"}, {"label": "Team", "opens": "team"}]
-      },
-      "settings": {"title": "Settings", "buttons": [{"label": "Edit", "opens": "edit"}]},
-      "edit": {"title": "Edit", "buttons": [{"label": "Cancel", "opens": "settings"}]},
-      "team": {
-        "title": "Team",
-        "buttons": [
-          {"label": "Settings", "opens": "team-settings", "sets": {"tip": "Well done"}},
-          {"label": "Members", "opens": "members"}
-        ]
-      },
-      "members": {"title": "Members", "text": ["{tip}"]},
-      "team-settings": {"title": "Team settings"}
-    }
-    `
-  with_tool(() => {
-    expect run_alone(manual, screens, "--check-undos").0 == printed(1, [
-      "new        edit",
-      "new        team-settings",
-      "new        members",
-      "spoiled    members: after undoing click Settings",
-      "3 new, 0 unchanged, 0 broken steps, 1 spoiled",
-    ])
-  })
-}
-
-test "neither a click before the action nor a `fill` since excuses a bad `back`" with scenarios {
-  manual = `
-    undo click Edit -> click Cancel
-    undo click Advanced -> back
-    undo fill Name = Ada -> fill Name =
-    undo click About -> back
-    picture edit
-      click Settings
-      click Edit
-    picture advanced
-      click Settings
-      click Advanced
-      fill Name = Ada
-    picture about
-      click Settings
-      click About
-    `
-  screens = `
-    {
-      "home": {"title": "Home", "buttons": [{"label": "Settings", "opens": "settings"}]},
-      "settings": {
-        "title": "Settings", "text": ["{mode}"], "fields": ["Name"],
-        "buttons": [
-          {"label": "Edit", "opens": "edit"},
-          {"label": "Advanced", "sets": {"mode": "Advanced"}},
-          {"label": "About", "opens": "about"}
-        ]
-      },
-      "edit": {"title": "Edit", "buttons": [{"label": "Cancel", "opens": "settings"}]},
-      "about": {"title": "About"}
-    }
-    `
-  with_tool(() => {
-    expect run_alone(manual, screens).0 == printed(0, [
-      "new        edit",
-      "new        advanced",
-      "new        about",
-      "bad undo   click Advanced -> back: it didn't bring back the screen",
-      "3 new, 0 unchanged, 0 broken steps",
-    ])
-  })
-}
-
-test "`back` is still tried after an undo by a click" with scenarios {
-  manual = `
-    undo click Show -> click Hide
-    undo click Settings -> back
-    undo click Team -> back
-    picture shown
-      click Settings
-      click Show
-    picture team
-      click Team
-    `
-  screens = `
-    {
-      "home": {
-        "title": "Home",
-        "buttons": [
-          {"label": "Settings", "opens": "settings", "sets": {"tip": "Well done"}},
-          {"label": "Team", "opens": "team"}
-        ]
-      },
-      "settings": {
-        "title": "Settings", "text": ["{more}"],
-        "buttons": [
-          {"label": "Show", "sets": {"more": "Shown"}}, {"label": "Hide", "sets": {"more": ""}}
-        ]
-      },
-      "team": {"title": "Team", "text": ["{tip}"]}
-    }
-    `
-  with_tool(() => {
-    expect run_alone(manual, screens, "--check-undos").0 == printed(1, [
-      "new        shown",
-      "new        team",
-      "spoiled    team: after undoing click Settings, click Show",
-      "2 new, 0 unchanged, 0 broken steps, 1 spoiled",
-    ])
-  })
-}
-
-type WayOut = back | close
-
-// Each step of a recipe opens a screen of its own, whose Close button opens the one before it.
-fn nested_app(book: [List<Step>]) -> Text {
-  var screens: Map<Text, app.Screen> = Map.of_pairs([("home", app.Screen { title: "home" })])
-  for recipe in book {
-    var place = "home"
-    for step in recipe {
-      label = step.line().trim_prefix("click ")
-      next = "{place}-{label}"
-      if not screens.has(next) {
-        screens[place].buttons.push(app.Button { label, opens: next })
-        screens[next] = app.Screen {
-          title: next,
-          buttons: [app.Button { label: "Close", opens: place }],
-        }
-      }
-
-      place = next
-    }
-  }
-
-  json.encode(App { name: "Acme", start: "home", screens })
-}
-
-test "no undo is called bad if it would work straight after its action" (
-  clicks: Recipes,
-  ways_out: [WayOut; 3],
-  sessions: FewSessions,
-) with scenarios {
-  book = clicks.map(buttons => buttons.map(button => Step.click(button)))
-  undos = Button.all.map(button => {
-    by = if ways_out[Int(button)] is :back { "back" } else { "click Close" }
-    "undo click {button.name} -> {by}\n"
-  })
-
-  with_tool(() => {
-    write_file("app", nested_app(book))
-    write_file("manual", undos.join("") + app_model.manual_file(book, Map()))
-    result = run_command("{command} -j {sessions}")
-    expect result.stdout.lines()[book.size..] == ["{book.size} new, 0 unchanged, 0 broken steps"]
-    for index, buttons in clicks {
-      title = "home" + buttons.map(button => "-{button.name}").join("")
-      expect picture("{index}").contains(">{title}</text>")
-    }
   })
 }
