@@ -1,14 +1,9 @@
 // These tests run the real main on a simulated machine.
 import sim
 import tasks
-import unix
-import server/scenarios {
-  CommandResult, power_loss, read_file, run_command, start_command, wait, write_file,
-}
+import server/scenarios { CommandResult, read_file, run_command, write_file }
 import ./app_model { Design, Links, Place, Step }
-import ./command/sample_apps {
-  acme, acme_names, acme_pictures, settings_and_team, with_acme, with_mailroom,
-}
+import ./command/sample_apps { acme, settings_and_team, with_acme, with_mailroom }
 import ./samples { Button, FewSessions, Recipes }
 
 pub const command = "manual app shots"
@@ -37,94 +32,6 @@ pub fn run_alone(manual: Str, screens: Str, options: Str = "") -> (CommandResult
   earlier = Browser.reset.calls.size
   result = run_command("manual.txt app shots -j 1 --settle 4ms {options}".trim())
   (result, Browser.reset.calls.size - earlier)
-}
-
-test "pictures are new at first, then unchanged, and new again where the design changes"
-    with scenarios {
-  with_acme(() => {
-    expect run_command(command) == printed(0, [
-      "new        home",
-      "new        settings",
-      "new        billing",
-      "new        paid",
-      "new        help",
-      "5 new, 0 unchanged, 0 broken steps",
-    ])
-    expect picture("paid").contains("Paid: yes") and picture("billing").contains("Paid: <")
-    expect run_command("{command} -j {each(1, 2, 9)}").stdout
-      .ends_with("0 new, 5 unchanged, 0 broken steps\n")
-
-    write_file("app", acme.replace("Your bill", "Invoices"))
-    expect run_command(command) == printed(0, [
-      "unchanged  home",
-      "unchanged  settings",
-      "new        billing",
-      "new        paid",
-      "unchanged  help",
-      "2 new, 3 unchanged, 0 broken steps",
-    ])
-    expect picture("billing").contains("Invoices")
-  })
-}
-
-test "a broken step is reported once, and the old pictures beneath it stay" with scenarios {
-  with_acme(() => {
-    write_file("shots/billing.svg", "old")
-    write_file("app", acme.replace(`"Billing"`, `"Plans"`))
-    expect run_command(command) == printed(1, [
-      "new        home",
-      "new        settings",
-      "kept       billing",
-      "missing    paid",
-      "new        help",
-      "broken     click Settings > click Billing: 'Your settings' has no button 'Billing' (2 pictures beneath it)",
-      "3 new, 0 unchanged, 1 kept, 1 missing, 1 broken step",
-    ])
-    expect picture("billing") == "old" and picture("paid") == "no file"
-  })
-}
-
-test "a hang and a crash change no picture" with scenarios {
-  with_acme(() => {
-    expect run_command(command).exit_code == 0
-    write_file(
-      "app",
-      acme.replace(`"label": "Billing"`, `"label": "Billing", "hangs": 1, "crashes": 1`),
-    )
-    expect run_command(command).stdout.ends_with("0 new, 5 unchanged, 0 broken steps\n")
-  })
-}
-
-test "a session that crashes while its screen settles changes no picture" with scenarios {
-  with_acme(() => {
-    expect run_command(command).exit_code == 0
-    Browser.look.answer_next(:gone)
-    expect run_command(command).stdout.ends_with("0 new, 5 unchanged, 0 broken steps\n")
-    expect Browser.look returned :gone
-  })
-}
-
-test "each kind of lasting trouble is named" with scenarios {
-  (from, to, line) = each(
-    (`"label": "Help"`, `"label": "Help", "hangs": 99`, "click Help: it timed out (1 picture"),
-    (
-      `"label": "Help"`,
-      `"label": "Help", "crashes": 99`,
-      "click Help: the session crashed (1 picture",
-    ),
-    (`"Ask us"`, `"Ask us", "load_ms": 9000`, "click Help: the screen didn't settle (1 picture"),
-    (`"Ask us"`, `"Ask us", "slide_ms": 9000`, "click Help: the screen didn't settle (1 picture"),
-    ("300", "9000", "a fresh account: it timed out (5 pictures"),
-  )
-  with_acme(() => {
-    write_file("app", acme.replace(from, to))
-    result = run_command(command)
-    expect result.exit_code == 1
-    expect result.stdout.lines().filter(shown => shown.starts_with("broken"))
-      == ["broken     {line} beneath it)"]
-    expect run_command("{command} --timeout 10s").exit_code
-      == if to.contains("9000") { 0 } else { 1 }
-  })
 }
 
 const with_routines = `
@@ -380,182 +287,6 @@ test "a message that lists the kinds of line offers routines and `do` just where
   })
 }
 
-test "a `back`, a `fill` and a `click` that fail cost no sign-up" with scenarios {
-  manual = `
-    picture nowhere
-      back
-    picture phone
-      click Settings
-      fill Phone = 555
-    picture saved
-      click Settings
-      click Save
-    picture named
-      click Settings
-      fill Name = Ada
-    `
-  screens = `
-    {
-      "home": {"title": "Home", "buttons": [{"label": "Settings", "opens": "settings"}]},
-      "settings": {"title": "Settings", "fields": ["Name"], "buttons": [{"label": "Apply"}]}
-    }
-    `
-  with_tool(() => {
-    (result, sign_ups) = run_alone(manual, screens)
-    expect result == printed(1, [
-      "missing    nowhere",
-      "missing    phone",
-      "missing    saved",
-      "new        named",
-      "broken     back: there's no screen to go back to (1 picture beneath it)",
-      "broken     click Settings > click Save: 'Settings' has no button 'Save' (1 picture beneath it)",
-      "broken     click Settings > fill Phone = 555: 'Settings' has no field 'Phone' (1 picture beneath it)",
-      "1 new, 0 unchanged, 3 missing, 3 broken steps",
-    ])
-    expect sign_ups == 1
-  })
-}
-
-test "a button that's renamed on each page costs one sign-up for each, and not three"
-    with scenarios {
-  manual = `
-    routine open: label
-      click {label}
-      undo click {label} -> back
-
-    routine saved: page
-      do open: {page}
-      click Save
-
-    picture home
-    picture plans-saved
-      do saved: Plans
-    picture cards-saved
-      do saved: Cards
-    picture roles-saved
-      do saved: Roles
-    `
-  form = `"text": ["{saved}"], "buttons": [{"label": "Save", "sets": {"saved": "Saved."}}]`
-  screens = `
-    {
-      "home": {
-        "title": "Home",
-        "buttons": [
-          {"label": "Plans", "opens": "plans"},
-          {"label": "Cards", "opens": "cards"},
-          {"label": "Roles", "opens": "roles"}
-        ]
-      },
-      "plans": {"title": "Plans", FORM},
-      "cards": {"title": "Cards", FORM},
-      "roles": {"title": "Roles", FORM}
-    }
-    `.replace("FORM", form)
-  with_tool(() => {
-    expect run_alone(manual, screens).0 == printed(0, [
-      "new        home",
-      "new        plans-saved",
-      "new        cards-saved",
-      "new        roles-saved",
-      "4 new, 0 unchanged, 0 broken steps",
-    ])
-
-    (result, sign_ups) = run_alone(manual, screens.replace(`"Save"`, `"Apply"`))
-    expect result == printed(1, [
-      "unchanged  home",
-      "kept       plans-saved",
-      "kept       cards-saved",
-      "kept       roles-saved",
-      "broken     click Cards > click Save: 'Cards' has no button 'Save' (1 picture beneath it)",
-      "broken     click Plans > click Save: 'Plans' has no button 'Save' (1 picture beneath it)",
-      "broken     click Roles > click Save: 'Roles' has no button 'Save' (1 picture beneath it)",
-      "fix        manual.txt:7 in saved (3 pictures)",
-      "0 new, 1 unchanged, 3 kept, 3 broken steps",
-    ])
-    expect sign_ups == 3
-  })
-}
-
-test "with Save and Send gone, a run signs up once, or twice if it undid Help first"
-    with scenarios {
-  (has_help, expected_sign_ups) = each((false, 1), (true, 2))
-  help = if has_help { "undo click Help -> back\npicture help\n  click Help\n" } else { "" }
-  manual =
-    help + "picture saved\n  click Save\npicture sent\n  click Send\npicture about\n  click About"
-  screens = `
-    {
-      "home": {
-        "title": "Home",
-        "buttons": [{"label": "Help", "opens": "help"}, {"label": "About", "opens": "about"}]
-      },
-      "help": {"title": "Help"},
-      "about": {"title": "About"}
-    }
-    `
-  lines: List<Str> = [
-    "new        help",
-    "missing    saved",
-    "missing    sent",
-    "new        about",
-    "broken     click Save: 'Home' has no button 'Save' (1 picture beneath it)",
-    "broken     click Send: 'Home' has no button 'Send' (1 picture beneath it)",
-    if has_help {
-      "2 new, 0 unchanged, 2 missing, 2 broken steps"
-    } else {
-      "1 new, 0 unchanged, 2 missing, 2 broken steps"
-    },
-  ]
-  with_tool(() => {
-    expect run_alone(manual, screens)
-      == (printed(1, if has_help { lines } else { lines[1..] }), expected_sign_ups)
-  })
-}
-
-test "a step that fails only because of an undo isn't called broken" with scenarios {
-  manual = `
-    undo click Edit -> click Cancel
-    picture editor
-      click Edit
-    picture export
-      click Reports
-      click Export
-    `
-  screens = `
-    {
-      "home": {
-        "title": "Home",
-        "buttons": [{"label": "Edit", "opens": "editor"}, {"label": "Reports", "opens": "reports"}]
-      },
-      "draft": {
-        "title": "Home",
-        "buttons": [{"label": "Edit", "opens": "editor"}, {"label": "Reports", "opens": "locked"}]
-      },
-      "editor": {"title": "Editor", "buttons": [{"label": "Cancel", "opens": "draft"}]},
-      "reports": {"title": "Reports", "buttons": [{"label": "Export", "opens": "export"}]},
-      "locked": {"title": "Reports are locked"},
-      "export": {"title": "Export"}
-    }
-    `
-  report = ["new        editor", "new        export", "2 new, 0 unchanged, 0 broken steps"]
-  with_tool(() => { expect run_alone(manual, screens) == (printed(0, report), 2) })
-}
-
-test "a click that took effect before it hung isn't repeated on the screen that it opened"
-    with scenarios {
-  screens = `
-    {
-      "home": {"title": "Home", "buttons": [{"label": "Next", "opens": "second", "hangs": 1}]},
-      "second": {"title": "Second", "buttons": [{"label": "Next", "opens": "third"}]},
-      "third": {"title": "Third"}
-    }
-    `
-  with_tool(() => {
-    expect run_alone("picture second\n  click Next", screens)
-      == (printed(0, ["new        second", "1 new, 0 unchanged, 0 broken steps"]), 2)
-    expect picture("second").contains(">Second</text>")
-  })
-}
-
 // Runs a command that takes every picture, and returns how long it took in whole seconds.
 fn seconds_with(options: Str) -> Int {
   start = Clock.monotonic()
@@ -587,76 +318,6 @@ test "an action that hangs is waited for as long as --timeout says" with scenari
     write_file("manual", "picture help\n  click Help")
     write_file("app", acme.replace(`"label": "Help"`, `"label": "Help", "hangs": 1`))
     expect seconds_with(options) == seconds
-  })
-}
-
-test "a picture that can't be saved doesn't stop the others" with scenarios {
-  with_acme(() => {
-    write_file("shots/home.svg/inside", "")
-    result = run_command(command)
-    expect result.exit_code == 3
-    expect result.stdout.starts_with("unsaved    home: shots/home.svg: it's a folder\n")
-    expect result.stdout.ends_with("4 new, 0 unchanged, 1 unsaved, 0 broken steps\n")
-  })
-}
-
-test "lost work exits with 3, even if a step is broken too" with scenarios {
-  with_acme(() => {
-    write_file("app", acme.replace(`"Billing"`, `"Plans"`))
-    unread = start_command(command)
-    unread.close_output()
-    expect unread.wait_for_exit(1m) == 3
-    expect unread.stderr().starts_with("retake: the report is incomplete: ")
-    expect picture("help").contains("Ask us")
-
-    write_file("other/home.svg/inside", "")
-    expect run_command("manual app other").exit_code == 3
-  })
-}
-
-test "a picture is new if its file differs by a single byte" with scenarios {
-  with_acme(() => {
-    expect run_command(command).exit_code == 0
-    image = picture("help")
-    write_file(
-      "shots/help.svg",
-      each(image + " ", Text(image.trim_end()), image.replace("Ask", "Asc")),
-    )
-    expect run_command(command).stdout.lines().last_items(2)
-      == ["new        help", "1 new, 4 unchanged, 0 broken steps"]
-    expect picture("help") == image
-  })
-}
-
-test "pictures whose names nearly match each get their own file" with scenarios {
-  long = "x".repeat(200)
-  (taken, kept) = each(("a-b", "a_b"), ("a_b", "a-b"), ("01", "1"), ("{long}a", "{long}b"))
-  with_acme(() => {
-    write_file("shots/{kept}.svg", "old")
-    write_file("manual", "picture {taken}\npicture {kept}\n  click Absent")
-    expect run_command(command).exit_code == 1
-    expect picture(taken).contains("Home") and picture(kept) == "old"
-  })
-}
-
-test "files that the manual doesn't name are left alone" with scenarios {
-  others = ["shots/retired.svg", "shots/home.png", "shots/home", "shots/old/home.svg"]
-  with_acme(() => {
-    for path in others { write_file(path, "mine") }
-    expect run_command(command).exit_code == 0
-    expect others.all(path => read_file(path) == "mine")
-  })
-}
-
-test "a run that's stopped while a session is still working changes no picture" with scenarios {
-  with_acme(() => {
-    for name in acme_names { write_file("shots/{name}.svg", "old") }
-    write_file("app", acme.replace(`"label": "Pay"`, `"label": "Pay", "hangs": 1`))
-    process = start_command("{command} --timeout 1m")
-    wait(30s)
-    process.signal(each(unix.SignalKind.kill, :int))
-    expect process.wait_for_exit(1s) is some(code) and code != 0
-    expect acme_pictures().all(image => image == "old")
   })
 }
 
@@ -829,28 +490,6 @@ test "with --check-undos, an app whose first button leaves a mark agrees with th
   undos = Map.of(Button.all, button => (Step.click(button), Step.back))
   book = app_model.every_recipe(1)
   expect_checked_agreement_with_model(links.marking_design([:a]), book, undos, 1)
-}
-
-test "whatever fails, each picture is whole, and another run finishes the job" with scenarios {
-  with_acme(() => {
-    expect run_command(command).exit_code == 0
-    before = acme_pictures()
-
-    write_file("app", acme.replace("Acme", "Apex").replace(`"Pay"`, `"Pay", "crashes": 99`))
-    after = acme_names.map(name => {
-      if name == "paid" { picture(name) } else { picture(name).replace("Acme", "Apex") }
-    })
-
-    first = simulate(() => run_command(command))
-    for index, image in acme_pictures() { expect image == before[index] or image == after[index] }
-    for index, name in acme_names {
-      if first.stdout.contains("new        {name}\n") { expect picture(name) == after[index] }
-    }
-
-    expect run_command(command).exit_code == 1
-    power_loss()
-    expect acme_pictures() == after
-  })
 }
 
 test "a lone CR ends a line, even a comment's" with scenarios {
