@@ -1,6 +1,5 @@
 // Steps that fail: when they're called broken, and how many sign-ups they cost.
 import server/scenarios { run_command, write_file }
-import ../browser { Browser }
 import ../main { command, picture, printed, run_alone, with_tool }
 import ./sample_apps { acme, with_acme }
 
@@ -71,26 +70,6 @@ test "a step that fails only because of an undo isn't called broken" with scenar
     `
   report = ["new        editor", "new        export", "2 new, 0 unchanged, 0 broken steps"]
   with_tool(() => { expect run_alone(manual, screens) == (printed(0, report), 2) })
-}
-
-test "a hang and a crash change no picture" with scenarios {
-  with_acme(() => {
-    expect run_command(command).exit_code == 0
-    write_file(
-      "app",
-      acme.replace(`"label": "Billing"`, `"label": "Billing", "hangs": 1, "crashes": 1`),
-    )
-    expect run_command(command).stdout.ends_with("0 new, 5 unchanged, 0 broken steps\n")
-  })
-}
-
-test "a session that crashes while its screen settles changes no picture" with scenarios {
-  with_acme(() => {
-    expect run_command(command).exit_code == 0
-    Browser.look.answer_next(:gone)
-    expect run_command(command).stdout.ends_with("0 new, 5 unchanged, 0 broken steps\n")
-    expect Browser.look returned :gone
-  })
 }
 
 test "a click that took effect before it hung isn't repeated on the screen that it opened"

@@ -1,6 +1,7 @@
 // Which files a run writes, and what happens if it can't write them or is stopped.
 import unix
 import server/scenarios { power_loss, read_file, run_command, start_command, wait, write_file }
+import ../browser { Browser }
 import ../main { command, picture, printed }
 import ./sample_apps { acme, acme_names, acme_pictures, with_acme }
 
@@ -43,6 +44,26 @@ test "a picture is new if its file differs by a single byte" with scenarios {
     expect run_command(command).stdout.lines().last_items(2)
       == ["new        help", "1 new, 4 unchanged, 0 broken steps"]
     expect picture("help") == image
+  })
+}
+
+test "a hang and a crash change no picture" with scenarios {
+  with_acme(() => {
+    expect run_command(command).exit_code == 0
+    write_file(
+      "app",
+      acme.replace(`"label": "Billing"`, `"label": "Billing", "hangs": 1, "crashes": 1`),
+    )
+    expect run_command(command).stdout.ends_with("0 new, 5 unchanged, 0 broken steps\n")
+  })
+}
+
+test "a session that crashes while its screen settles changes no picture" with scenarios {
+  with_acme(() => {
+    expect run_command(command).exit_code == 0
+    Browser.look.answer_next(:gone)
+    expect run_command(command).stdout.ends_with("0 new, 5 unchanged, 0 broken steps\n")
+    expect Browser.look returned :gone
   })
 }
 
