@@ -1,7 +1,7 @@
 // Steps that fail: when they're called broken, and how many sign-ups they cost.
 import server/scenarios { run_command, write_file }
 import ../main { command, picture, printed, run_alone, with_tool }
-import ./sample_apps { acme, with_acme }
+import ./sample_apps { acme, help_app, with_acme }
 
 test "a broken step is reported once, and the old pictures beneath it stay" with scenarios {
   with_acme(() => {
@@ -40,6 +40,61 @@ test "each kind of lasting trouble is named" with scenarios {
       == ["broken     {line} beneath it)"]
     expect run_command("{command} --timeout 10s").exit_code
       == if to.contains("9000") { 0 } else { 1 }
+  })
+}
+
+test "hangs and crashes add up to three failures, and the last one is named" with scenarios {
+  manual = `
+    picture help
+      click Help
+    picture export
+      click Export
+    picture print
+      click Print
+    picture reports
+      click Reports
+    `
+  screens = `
+    {
+      "home": {
+        "title": "Home",
+        "buttons": [
+          {"label": "Help", "opens": "help", "hangs": 1, "crashes": 1},
+          {"label": "Export", "hangs": 1, "crashes": 2},
+          {"label": "Print", "hangs": 3},
+          {"label": "Reports", "opens": "reports"}
+        ]
+      },
+      "help": {"title": "Help"},
+      "reports": {"title": "Reports", "load_ms": 60000}
+    }
+    `
+  with_tool(() => {
+    expect run_alone(manual, screens, "--timeout 400ms").0 == printed(1, [
+      "new        help",
+      "missing    export",
+      "missing    print",
+      "missing    reports",
+      "broken     click Export: the session crashed (1 picture beneath it)",
+      "broken     click Print: it timed out (1 picture beneath it)",
+      "broken     click Reports: the screen didn't settle (1 picture beneath it)",
+      "1 new, 0 unchanged, 3 missing, 3 broken steps",
+    ])
+  })
+}
+
+test "a fresh account that can't be had is above every picture, and has no line to fix"
+    with scenarios {
+  with_tool(() => {
+    write_file("manual", "routine help\n  click Help\npicture home\npicture help\n  do help\n")
+    write_file("app", help_app.replace(`"start"`, `"sign_up_ms": 60000, "start"`))
+    write_file("shots/home.svg", "<svg/>\n")
+    expect run_command("{command} -j 2 --settle 4ms --timeout 300ms") == printed(1, [
+      "kept       home",
+      "missing    help",
+      "broken     a fresh account: it timed out (2 pictures beneath it)",
+      "0 new, 0 unchanged, 1 kept, 1 missing, 1 broken step",
+    ])
   })
 }
 

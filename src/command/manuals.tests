@@ -1,7 +1,7 @@
 // Reading a manual: its routines, the lines to fix, its line ends and its mistakes.
 import server/scenarios { run_command, write_file }
 import ../main { command, printed, refusal, run_alone, with_tool }
-import ./sample_apps { settings_and_team, with_acme, with_mailroom }
+import ./sample_apps { help_app, settings_and_team, with_acme, with_mailroom }
 
 const with_routines = `
   routine open: label
@@ -162,6 +162,52 @@ test "routines give the pictures that they would if written out, and name the li
   })
 }
 
+test "a picture's own actions keep their places before, between and after its `do` lines"
+    with scenarios {
+  manual = "\u{feff}"
+    + `
+      picture own
+      >click Settings
+      >do name: Ada
+      >fill Town = Rome
+      >do nothing
+      >back
+      >do settings
+      >click Delete
+      picture shared
+        do settings
+        fill Town = Oslo
+        do nothing
+        fill Town =
+        do erase
+        back
+      routine nothing
+      routine name: who
+      >fill Name = {who}
+      routine settings
+        click Settings
+      routine erase
+        do nothing
+        click Erase
+      `.replace(">", "\t")
+  screens = `
+    {
+      "home": {"title": "Home", "buttons": [{"label": "Settings", "opens": "settings"}]},
+      "settings": {"title": "Settings", "fields": ["Name", "Town"]}
+    }
+    `
+  with_tool(() => {
+    expect run_alone(manual, screens).0 == printed(1, [
+      "missing    own",
+      "missing    shared",
+      "broken     click Settings > fill Name = Ada > fill Town = Rome > back > click Settings > click Delete: 'Settings' has no button 'Delete' (1 picture beneath it)",
+      "broken     click Settings > fill Town = Oslo > fill Town = > click Erase: 'Settings' has no button 'Erase' (1 picture beneath it)",
+      "fix        manual.txt:23 in erase (1 picture)",
+      "0 new, 0 unchanged, 2 missing, 2 broken steps",
+    ])
+  })
+}
+
 test "--check-undos goes by the written-out actions, and fix lines come before spoiled ones"
     with scenarios {
   with_mailroom(() => {
@@ -265,6 +311,22 @@ test "a mistake in a routine is refused before the folder is touched" with scena
 
     // Touching this folder would be refused with another message.
     write_file("shots", "a file")
+    expect run_command(command) == refusal("manual:{message}")
+  })
+}
+
+test "a picture can't have an `undo`, and only a routine may repeat one" with scenarios {
+  routine = "routine help\n  click Help\n"
+  uses_it = "picture help\n  do help\n"
+  undo = "undo click Help -> back\n"
+  (text, message) = each(
+    (
+      "{routine}{uses_it}  {undo}",
+      "5: expected 'click LABEL', 'fill FIELD = TEXT', 'back' or 'do NAME'",
+    ),
+    ("{routine}  {undo}{undo}{uses_it}{undo}", "7: this action has an undo already"),
+  )
+  with_tool([("manual", text), ("app", help_app)], () => {
     expect run_command(command) == refusal("manual:{message}")
   })
 }

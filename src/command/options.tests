@@ -1,7 +1,7 @@
 // What each option does, and the command lines that are refused.
 import server/scenarios { run_command, write_file }
-import ../main { command, refusal }
-import ./sample_apps { acme, with_acme }
+import ../main { command, refusal, with_tool }
+import ./sample_apps { acme, help_app, with_acme }
 
 // Runs a command that takes every picture, and returns how long it took in whole seconds.
 fn seconds_with(options: Str) -> Int {
@@ -28,6 +28,20 @@ test "each screen on the way is watched for as long as --settle says" with scena
   })
 }
 
+test "a screen can need a quarter of --settle to spare within --timeout" with scenarios {
+  (load_ms, exit_code) = each((2400, 0), (2600, 1))
+  with_tool(() => {
+    write_file("manual", "picture help\n  click Help")
+    write_file(
+      "app",
+      help_app.replace(`"title": "Help"`, `"title": "Help", "load_ms": ` + "{load_ms}"),
+    )
+    result = run_command("{command} --settle 2s")
+    expect result.exit_code == exit_code
+    expect result.stdout.contains("click Help: the screen didn't settle") == (exit_code == 1)
+  })
+}
+
 test "an action that hangs is waited for as long as --timeout says" with scenarios {
   (options, seconds) = each(("", 5), ("--timeout 1s", 1), ("--timeout 1m", 60))
   with_acme(() => {
@@ -41,6 +55,14 @@ test "--settle may be from 1ms to half the timeout" with scenarios {
   (settle, exit_code) = each(("999us", 2), ("1ms", 0), ("2500ms", 0), ("2501ms", 2))
   with_acme(() => {
     expect run_command("{command} --settle {settle}").exit_code == exit_code
+  })
+}
+
+test "a --settle that's more than half of the given --timeout is refused by name" with scenarios {
+  with_acme(() => {
+    result = run_command("{command} --timeout 1s --settle 501ms")
+    expect result.exit_code == 2 and result.stdout == ""
+    expect result.stderr.contains("--settle has to be from 1ms to half of --timeout")
   })
 }
 

@@ -87,6 +87,16 @@ pub fn with_small_app(scene: fn()) {
   with_tool([("manual", "picture a\npicture b"), ("app", small_app("Acme"))], scene)
 }
 
+pub const help_app = `
+  {
+    "name": "Acme", "start": "home",
+    "screens": {
+      "home": {"title": "Home", "buttons": [{"label": "Help", "opens": "help"}]},
+      "help": {"title": "Help"}
+    }
+  }
+  `
+
 // Screens for `run_alone`, in which Cancel adds to the history.
 pub const settings_and_team = `
   {

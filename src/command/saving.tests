@@ -2,8 +2,8 @@
 import unix
 import server/scenarios { power_loss, read_file, run_command, start_command, wait, write_file }
 import ../browser { Browser }
-import ../main { command, picture, printed }
-import ./sample_apps { acme, acme_names, acme_pictures, with_acme }
+import ../main { command, picture, printed, with_tool }
+import ./sample_apps { acme, acme_names, acme_pictures, help_app, with_acme }
 
 test "pictures are new at first, then unchanged, and new again where the design changes"
     with scenarios {
@@ -108,6 +108,25 @@ test "lost work exits with 3, even if a step is broken too" with scenarios {
 
     write_file("other/home.svg/inside", "")
     expect run_command("manual app other").exit_code == 3
+  })
+}
+
+test "an unsaved picture and a broken step are both reported, with no line of the app's own"
+    with scenarios {
+  with_tool(() => {
+    write_file(
+      "manual",
+      "picture home\npicture help\n  click Help\npicture faq\n  click Help\n  click FAQ\n",
+    )
+    write_file("app", help_app.replace(`"title": "Help"`, `"title": "Help\nnew        faq"`))
+    write_file("shots/home.svg/inside.txt", "mine\n")
+    expect run_command("{command} -j 1 --settle 4ms") == printed(3, [
+      "unsaved    home: shots/home.svg: it's a folder",
+      "new        help",
+      "missing    faq",
+      "broken     click Help > click FAQ: 'Help\u{fffd}new        faq' has no button 'FAQ' (1 picture beneath it)",
+      "1 new, 0 unchanged, 1 missing, 1 unsaved, 1 broken step",
+    ])
   })
 }
 
