@@ -39,26 +39,26 @@ pub type Undos = Map<Action, Action>
 
 pub data Manual { pictures: List<Picture> = [], undos: Undos = Map() }
 
-pub table Problem    | message: Str {
-  unknown_line       | "expected 'picture NAME', 'routine NAME', 'undo ACTION -> ACTION', or an indented action or 'do'"
-  unknown_step       | "expected 'click LABEL', 'fill FIELD = TEXT', 'back' or 'do NAME'"
-  unknown_action     | "expected 'click LABEL', 'fill FIELD = TEXT' or 'back'"
-  stray_action       | "an indented action or 'do' has to follow a 'picture' or 'routine' line"
-  bad_name           | "a picture's name is made of a to z, 0 to 9, - and _"
-  repeated_name      | "another picture has this name"
-  bad_undo           | "expected 'undo ACTION -> ACTION', with one arrow"
-  repeated_undo      | "this action has an undo already"
-  bad_routine        | "expected 'routine NAME: PARAMETER | PARAMETER', with names of a to z, 0 to 9, - and _"
-  repeated_routine   | "another routine has this name"
-  unknown_routine    | "no routine has this name"
-  circular_routine   | "this makes a routine use itself"
-  repeated_parameter | "two of this routine's parameters have one name"
-  unknown_parameter  | "a name in braces has to be one of this routine's parameters"
-  empty_value        | "a value can't be empty"
-  wrong_value_count  | "expected one value for each of the routine's parameters"
-  different_undo     | "this action has a different undo already"
-  too_many_lines     | "writing out the pictures would take more than 100,000 lines of routines"
-  long_value         | "a value would be longer than 1,000 bytes"
+pub table Problem     | message: Str {
+  unknown_line        | "expected 'picture NAME', 'routine NAME', 'undo ACTION -> ACTION', or an indented action or 'do'"
+  unknown_instruction | "expected 'click LABEL', 'fill FIELD = TEXT', 'back' or 'do NAME'"
+  unknown_action      | "expected 'click LABEL', 'fill FIELD = TEXT' or 'back'"
+  stray_action        | "an indented action or 'do' has to follow a 'picture' or 'routine' line"
+  bad_name            | "a picture's name is made of a to z, 0 to 9, - and _"
+  repeated_name       | "another picture has this name"
+  bad_undo            | "expected 'undo ACTION -> ACTION', with one arrow"
+  repeated_undo       | "this action has an undo already"
+  bad_routine         | "expected 'routine NAME: PARAMETER | PARAMETER', with names of a to z, 0 to 9, - and _"
+  repeated_routine    | "another routine has this name"
+  unknown_routine     | "no routine has this name"
+  circular_routine    | "this makes a routine use itself"
+  repeated_parameter  | "two of this routine's parameters have one name"
+  unknown_parameter   | "a name in braces has to be one of this routine's parameters"
+  empty_value         | "a value can't be empty"
+  wrong_value_count   | "expected one value for each of the routine's parameters"
+  different_undo      | "this action has a different undo already"
+  too_many_lines      | "writing out the pictures would take more than 100,000 lines of routines"
+  long_value          | "a value would be longer than 1,000 bytes"
 }
 
 pub data Mistake { line_number: Int, problem: Problem }
@@ -66,12 +66,12 @@ pub data Mistake { line_number: Int, problem: Problem }
 // What follows a `do`.
 pub data Call { name: Text, values: List<Text> }
 
-// An indented line of a routine.
-pub type Step = act(Action) | call(Call) | undo(action: Action, by: Action)
-pub data NumberedStep { number: Int, step: Step }
+// What an indented line says.
+pub type Instruction = act(Action) | call(Call) | undo(action: Action, by: Action)
+pub data DraftLine { number: Int, instruction: Instruction }
 
 // A routine as it was typed, with the position of each parameter.
-pub data Draft { parameters: Map<Text, Size>, lines: List<NumberedStep> = [] }
+pub data Draft { parameters: Map<Text, Size>, lines: List<DraftLine> = [] }
 
 // A picture's `do`, and the actions that follow it, up to any next one.
 pub data Use { picture: Size, line_number: Int, call: Call, followed_by: List<Action> = [] }
@@ -79,7 +79,7 @@ pub data Use { picture: Size, line_number: Int, call: Call, followed_by: List<Ac
 type Line =
   | picture(name: Text)
   | routine(name: Text, Draft)
-  | routine_step(Step)
+  | routine_step(Instruction)
   | act(Action)
   | call(Call)
   | undo(action: Action, by: Action)
@@ -112,8 +112,8 @@ pub fn parse(text: Str) -> Manual {
           drafts[name] = draft
           block = :routine
         }
-        :routine_step(step) =>
-          drafts.value_at(drafts.size - 1).lines.push(NumberedStep { number: line_number, step })
+        :routine_step(instruction) => drafts.value_at(drafts.size - 1).lines
+          .push(DraftLine { number: line_number, instruction })
         :act(_) | :call(_) if block is :nothing => fail Problem.stray_action
         :act(action) if block is :use => uses[uses.size - 1].followed_by.push(action)
         :act(action) => manual.pictures[manual.pictures.size - 1].recipe.push(action)
@@ -184,10 +184,10 @@ spec fn has_distinct_names(pictures: [Picture]) -> Bool {
 
 fn parse_line(line: Str, is_in_routine: Bool) -> Line {
   if line.starts_with(" ") or line.starts_with("\t") {
-    if is_in_routine { return :routine_step(parse_step(line)) }
+    if is_in_routine { return :routine_step(parse_instruction(line)) }
     (word, rest) = first_word(line)
     if word == "do" { return :call(parse_call(rest)) }
-    return :act(action_of(word, rest) else fail Problem.unknown_step)
+    return :act(action_of(word, rest) else fail Problem.unknown_instruction)
   }
 
   match first_word(line) {
@@ -215,14 +215,14 @@ fn parse_routine(heading: Str) -> Line {
   :routine(name, Draft { parameters })
 }
 
-fn parse_step(line: Str) -> Step {
+fn parse_instruction(line: Str) -> Instruction {
   match first_word(line) {
     ("do", call) => :call(parse_call(call))
     ("undo", pair) => {
       (action, by) = parse_undo(pair)
       :undo(action, by)
     }
-    (word, rest) => :act(action_of(word, rest) else fail Problem.unknown_step)
+    (word, rest) => :act(action_of(word, rest) else fail Problem.unknown_instruction)
   }
 }
 

@@ -44,11 +44,11 @@ pub fn mistake_in(text: Str) -> (Int, Problem)? {
 test mistake_in {
   ""                                        => none
   "click Settings"                          => (1, :unknown_line)
-  "picture a\n  clack Settings"             => (2, :unknown_step)
-  "picture a\n  click"                      => (2, :unknown_step)
-  "picture a\n  fill Name"                  => (2, :unknown_step)
-  "picture a\n  fill = Ada"                 => (2, :unknown_step)
-  "picture a\n  back twice"                 => (2, :unknown_step)
+  "picture a\n  clack Settings"             => (2, :unknown_instruction)
+  "picture a\n  click"                      => (2, :unknown_instruction)
+  "picture a\n  fill Name"                  => (2, :unknown_instruction)
+  "picture a\n  fill = Ada"                 => (2, :unknown_instruction)
+  "picture a\n  back twice"                 => (2, :unknown_instruction)
   "  back"                                  => (1, :stray_action)
   "picture a\nundo click A -> back\n  back" => (3, :stray_action)
   "picture"                                 => (1, :bad_name)

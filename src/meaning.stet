@@ -18,14 +18,14 @@ spec fn Routines.meaning(self, position: Int, values: [MeantValue]) -> [MeantLin
 spec fn Routines.line_meaning(
   self,
   position: Int,
-  line: Line,
+  line: ResolvedLine,
   values: [MeantValue],
 ) -> [MeantLine] {
   decreases (position, 0)
 
   if not 0 <= position < @in_order.size { return [] }
   here = RoutineLine { number: line.number, routine: @in_order[position].name }
-  match line.step {
+  match line.instruction {
     :act(pattern) => [:act(pattern.meaning(values, here), pattern.typed_on(values, here))]
     :undo(action, by) => [
       :undo(action.meaning(values, here), by.meaning(values, here), line.number),

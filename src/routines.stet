@@ -2,7 +2,7 @@
 part meaning
 
 import graph
-import ./manual { Action, Call, Draft, Mistake, NumberedStep, Problem, RoutineLine, Use }
+import ./manual { Action, Call, Draft, Mistake, DraftLine, Problem, RoutineLine, Use }
 import ./template { MeantValue, Template, Value }
 
 const max_lines = 100_000
@@ -10,18 +10,18 @@ const max_value_bytes = 1000
 
 type Pattern = click(label: Template) | fill(field: Template, text: Template) | back
 
-// A `do` names its routine by position.
-type Step =
+// An Instruction whose names have been looked up, so its parameters and routine go by position.
+type ResolvedInstruction =
   | act(Pattern)
   | undo(action: Pattern, by: Pattern)
   | call(routine: Size, values: List<Template>)
 
-type Line { number: Int, step: Step }
+type ResolvedLine { number: Int, instruction: ResolvedInstruction }
 
 type Routine {
   name: Text,
   parameter_count: Size,
-  lines: List<Line>,
+  lines: List<ResolvedLine>,
   total_lines: Int,  // in one use, with those of the routines it uses, or `max_lines + 1` if more
 }
 
@@ -36,7 +36,7 @@ pub type Routines { in_order: List<Routine> = [], positions: Map<Text, Size> = M
   // Each routine comes after those that it uses, so none uses itself.
   claim every position, routine in @in_order {
     every line in routine.lines {
-      if line.step is :call(used, _) { used < position }
+      if line.instruction is :call(used, _) { used < position }
     }
   }
 
@@ -44,7 +44,7 @@ pub fn Routines.new(drafts: Map<Text, Draft>) -> Routines {
   var routines = Routines {}
   for name in dependency_order(drafts) {
     draft = drafts[name]
-    lines = draft.lines.map(line => routines.read(line, draft.parameters))
+    lines = draft.lines.map(line => routines.resolve(line, draft.parameters))
     total_lines = min(lines.sum(line => routines.total_lines(line)), max_lines + 1)
     routines.positions[name] = routines.in_order.size
     routines.in_order.push(Routine {
@@ -63,7 +63,7 @@ fn dependency_order(drafts: Map<Text, Draft>) -> List<Text> {
   var calls = Map<(Text, Text), Int>()  // a line where the first routine uses the second
   for name, draft in drafts {
     for line in draft.lines {
-      if line.step is :call(call) and drafts.has(call.name) {
+      if line.instruction is :call(call) and drafts.has(call.name) {
         calls[(name, call.name)] = line.number
       }
     }
@@ -78,8 +78,8 @@ fn dependency_order(drafts: Map<Text, Draft>) -> List<Text> {
   }
 }
 
-fn Routines.read(self, line: NumberedStep, parameters: Map<Text, Size>) -> Line {
-  step: Step = match line.step {
+fn Routines.resolve(self, line: DraftLine, parameters: Map<Text, Size>) -> ResolvedLine {
+  instruction: ResolvedInstruction = match line.instruction {
     :act(action) => :act(Pattern.parse(action, parameters))
     :undo(action, by) => :undo(Pattern.parse(action, parameters), Pattern.parse(by, parameters))
     :call(call) =>
@@ -88,7 +88,7 @@ fn Routines.read(self, line: NumberedStep, parameters: Map<Text, Size>) -> Line 
     fail Mistake { line_number: line.number, problem }
   }
 
-  Line { number: line.number, step }
+  ResolvedLine { number: line.number, instruction }
 }
 
 fn Routines.find(self, call: Call, line_number: Int) -> Size {
@@ -100,8 +100,8 @@ fn Routines.find(self, call: Call, line_number: Int) -> Size {
   position
 }
 
-fn Routines.total_lines(self, line: Line) -> Int {
-  if line.step is :call(routine, _) { 1 + @in_order[routine].total_lines } else { 1 }
+fn Routines.total_lines(self, line: ResolvedLine) -> Int {
+  if line.instruction is :call(routine, _) { 1 + @in_order[routine].total_lines } else { 1 }
 }
 
 // Refuses a manual that's too large to write out. This builds no text, since a few lines that are
@@ -136,7 +136,7 @@ fn Routines.check_value_sizes(self, uses: [Use]) {
 
     if latest.put(call.routine, call.sizes) == call.sizes { continue }
     for line in reverse @in_order[call.routine].lines {
-      :call(routine, values) = line.step else continue
+      :call(routine, values) = line.instruction else continue
       sizes = values.map(value => value.size(call.sizes))
       pending.push(SizedCall { line_number: line.number, routine, sizes })
     }
@@ -170,7 +170,7 @@ fn Pattern.fill_in(self, values: [Value], line: RoutineLine) -> (Action, Routine
   }
 }
 
-fn Step.fill_in(self, values: [Value], line: RoutineLine) -> Filled {
+fn ResolvedInstruction.fill_in(self, values: [Value], line: RoutineLine) -> Filled {
   match self {
     :act(pattern) => {
       (action, typed_on) = pattern.fill_in(values, line)
@@ -192,7 +192,8 @@ fn Routines.fill_in(self, position: Size, values: [Value]) -> List<Filled> {
     invariant filled.flat_map(done => @meant(done))
       == routine.lines[..index].flat_map(done => @line_meaning(position, done, meant))
 
-    next = line.step.fill_in(values, RoutineLine { number: line.number, routine: routine.name })
+    next =
+      line.instruction.fill_in(values, RoutineLine { number: line.number, routine: routine.name })
     prove @meant(next) == @line_meaning(position, line, meant)
     filled.push(next)
   }

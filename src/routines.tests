@@ -141,7 +141,7 @@ test mistake_in {
   "routine"                                         => (1, :bad_routine)
   "routine Save"                                    => (1, :bad_routine)
   "routine a\nroutine a"                            => (2, :repeated_routine)
-  "routine a\n  clack A"                            => (2, :unknown_step)
+  "routine a\n  clack A"                            => (2, :unknown_instruction)
   "routine a\nundo click A -> back\n  back"         => (3, :stray_action)
   "routine a\ndo a"                                 => (2, :unknown_line)
   "  do a\nroutine a"                               => (1, :stray_action)
@@ -171,8 +171,8 @@ test mistake_in {
   "routine a\n  undo back -> do a"                  => (2, :unknown_action)
   "routine a\n  undo click \{x} -> back"            => (2, :unknown_parameter)
   "routine a\n  undo back -> click \{x}"            => (2, :unknown_parameter)
-  "picture a\n  undo click A -> back"               => (2, :unknown_step)
-  "routine a\npicture a\n  do a\n  undo back -> back" => (4, :unknown_step)
+  "picture a\n  undo click A -> back"               => (2, :unknown_instruction)
+  "routine a\npicture a\n  do a\n  undo back -> back" => (4, :unknown_instruction)
   "routine a\nundo back -> back\nundo back -> back" => (3, :repeated_undo)
 }
 
