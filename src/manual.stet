@@ -73,88 +73,125 @@ pub data DraftLine { number: Int, instruction: Instruction }
 // A routine as it was typed, with the position of each parameter.
 pub data Draft { parameters: Map<Text, Size>, lines: List<DraftLine> = [] }
 
-// A picture's `do`, and the actions that follow it, up to any next one.
-pub data Use { picture: Size, line_number: Int, call: Call, followed_by: List<Action> = [] }
+// A picture's `do`, which comes after `position` of that picture's own actions.
+pub data Use { picture: Size, position: Size, line_number: Int, call: Call }
 
-type Line =
-  | picture(name: Text)
-  | routine(name: Text, Draft)
-  | routine_step(Instruction)
-  | act(Action)
-  | call(Call)
-  | undo(action: Action, by: Action)
+// What an indented line is added to: nothing, or the latest picture or routine.
+type Block = nothing | picture | routine
 
-// What the next indented line is added to: nothing, or the latest picture, use or routine.
-type Block = nothing | picture | use | routine
+// What has been read so far. Until the uses are written out, a recipe has just the picture's own
+// actions.
+type Reader {
+  manual: Manual = Manual {},
+  picture_names: Set<Text> = Set(),
+  drafts: Map<Text, Draft> = Map(),
+  uses: List<Use> = [],
+  block: Block = :nothing,
+}
+  claim has_distinct_names(@manual.pictures)
+  claim every picture in @manual.pictures { @picture_names.has(picture.name) }
 
 pub fn parse(text: Str) -> Manual {
   // Images and files go by name, so no two pictures may share one.
   claim if succeeds { has_distinct_names(result.pictures) }
 
-  var manual = Manual {}, names = Set<Text>(), block = Block.nothing
-  var drafts = Map<Text, Draft>(), uses = List<Use>()
+  var reader = Reader {}
   plain = with_lf_ends(text.trim_prefix("\u{feff}"))
   for index, line in plain.lines() {
-    invariant has_distinct_names(manual.pictures)
-    invariant every picture in manual.pictures { names.has(picture.name) }
-
     if line.is_blank() or line.trim_start().starts_with("#") { continue }
     line_number = index + 1
-    {
-      match parse_line(line, block is :routine) {
-        :picture(name) => {
-          if not names.add(name) { fail Problem.repeated_name }
-          manual.pictures.push(Picture { name, recipe: [] })
-          block = :picture
-        }
-        :routine(name, draft) => {
-          if drafts.has(name) { fail Problem.repeated_routine }
-          drafts[name] = draft
-          block = :routine
-        }
-        :routine_step(instruction) => drafts.value_at(drafts.size - 1).lines
-          .push(DraftLine { number: line_number, instruction })
-        :act(_) | :call(_) if block is :nothing => fail Problem.stray_action
-        :act(action) if block is :use => uses[uses.size - 1].followed_by.push(action)
-        :act(action) => manual.pictures[manual.pictures.size - 1].recipe.push(action)
-        :call(call) => {
-          uses.push(Use { picture: manual.pictures.size - 1, line_number, call })
-          block = :use
-        }
-        :undo(action, by) => {
-          if manual.undos.has(action) { fail Problem.repeated_undo }
-          manual.undos[action] = by
-          block = :nothing
-        }
-      }
-    } catch problem {
-      fail Mistake { line_number, problem }
-    }
+    reader.read(line, line_number) catch problem { fail Mistake { line_number, problem } }
   }
 
   // A routine may come after its uses, so those are only written out now.
-  manual.write_out(uses, Routines.new(drafts))
+  var manual = take reader.manual
+  manual.write_out(reader.uses, Routines.new(reader.drafts))
   manual
 }
 
 // A lone CR ends a line too, which `lines` doesn't know.
 fn with_lf_ends(text: Str) -> Text { text.replace("\r\n", "\n").replace("\r", "\n") }
 
+fn Reader.read(edit self, line: Str, line_number: Int) {
+  if line.starts_with(" ") or line.starts_with("\t") {
+    return @add_instruction(parse_instruction(line, @block is :routine), line_number)
+  }
+
+  match first_word(line) {
+    ("picture", name) => @start_picture(name)
+    ("routine", heading) => @start_routine(heading)
+    ("undo", pair) => @add_undo(pair)
+    else => fail Problem.unknown_line
+  }
+}
+
+fn Reader.start_picture(edit self, name: Str) {
+  if not is_name(name) { fail Problem.bad_name }
+  if not @picture_names.add(name) { fail Problem.repeated_name }
+  @manual.pictures.push(Picture { name, recipe: [] })
+  @block = :picture
+}
+
+fn Reader.start_routine(edit self, heading: Str) {
+  (name, names) = name_and_list(heading)
+  if not is_name(name) { fail Problem.bad_routine }
+  draft = Draft { parameters: parameter_positions(names) }
+  if @drafts.has(name) { fail Problem.repeated_routine }
+  @drafts[name] = draft
+  @block = :routine
+}
+
+fn Reader.add_undo(edit self, pair: Str) {
+  (action, by) = parse_undo(pair)
+  if @manual.undos.has(action) { fail Problem.repeated_undo }
+  @manual.undos[action] = by
+  @block = :nothing
+}
+
+fn Reader.add_instruction(edit self, take instruction: Instruction, line_number: Int) {
+  match @block {
+    :nothing => fail Problem.stray_action
+    :routine =>
+      @drafts.value_at(@drafts.size - 1).lines.push(DraftLine { number: line_number, instruction })
+    :picture => {
+      picture = @manual.pictures.size - 1
+      edit recipe = @manual.pictures[picture].recipe
+      match take instruction {
+        :act(action) => recipe.push(action)
+        :call(call) => @uses.push(Use { picture, position: recipe.size, line_number, call })
+        :undo(_, _) => panic("an indented undo is only read in a routine")
+      }
+    }
+  }
+}
+
 fn Manual.write_out(edit self, uses: [Use], routines: Routines) {
   claim @pictures.size == old @pictures.size
   claim every index, picture in old @pictures { @pictures[index].name == picture.name }
 
   routines.check_limits(uses)
+  for its_uses in uses.chunks_by(use => use.picture) {
+    @pictures[its_uses[0].picture].write_out(its_uses, routines, edit @undos)
+  }
+}
+
+// Puts the actions of each use in their place among the picture's own, and declares its undos.
+fn Picture.write_out(edit self, uses: [Use], routines: Routines, edit undos: Undos) {
+  claim @name == old @name
+
+  // The actions that come after each use are taken out, and go back in once it's written out.
+  var later = List<List<Action>>()
+  for use in reverse uses { later.push(@recipe.split_off(use.position)) }
+
   for use in uses {
-    edit picture = @pictures[use.picture]
     for line in take routines.write_out(use) {
       match take line {
-        :act(action, typed_on) => picture.add(action, typed_on)
-        :undo(action, by, line_number) => declare_undo(edit @undos, action, by, line_number)
+        :act(action, typed_on) => @add(action, typed_on)
+        :undo(action, by, line_number) => declare_undo(edit undos, action, by, line_number)
       }
     }
 
-    picture.recipe.extend(use.followed_by)
+    @recipe.append(later.pop() else panic("each use has a list"))
   }
 }
 
@@ -182,43 +219,21 @@ spec fn has_distinct_names(pictures: [Picture]) -> Bool {
   }
 }
 
-fn parse_line(line: Str, is_in_routine: Bool) -> Line {
-  if line.starts_with(" ") or line.starts_with("\t") {
-    if is_in_routine { return :routine_step(parse_instruction(line)) }
-    (word, rest) = first_word(line)
-    if word == "do" { return :call(parse_call(rest)) }
-    return :act(action_of(word, rest) else fail Problem.unknown_instruction)
+fn parameter_positions(names: [Text]) -> Map<Text, Size> {
+  var positions = Map<Text, Size>()
+  for position, name in names {
+    if not is_name(name) { fail Problem.bad_routine }
+    if positions.has(name) { fail Problem.repeated_parameter }
+    positions[name] = position
   }
 
-  match first_word(line) {
-    ("picture", name) => if is_name(name) { :picture(name) } else { fail Problem.bad_name }
-    ("routine", heading) => parse_routine(heading)
-    ("undo", pair) => {
-      (action, by) = parse_undo(pair)
-      :undo(action, by)
-    }
-    else => fail Problem.unknown_line
-  }
+  positions
 }
 
-fn parse_routine(heading: Str) -> Line {
-  (name, names) = name_and_list(heading)
-  if not is_name(name) { fail Problem.bad_routine }
-
-  var parameters = Map<Text, Size>()
-  for position, parameter in names {
-    if not is_name(parameter) { fail Problem.bad_routine }
-    if parameters.has(parameter) { fail Problem.repeated_parameter }
-    parameters[parameter] = position
-  }
-
-  :routine(name, Draft { parameters })
-}
-
-fn parse_instruction(line: Str) -> Instruction {
+fn parse_instruction(line: Str, is_in_routine: Bool) -> Instruction {
   match first_word(line) {
     ("do", call) => :call(parse_call(call))
-    ("undo", pair) => {
+    ("undo", pair) if is_in_routine => {
       (action, by) = parse_undo(pair)
       :undo(action, by)
     }

@@ -2,7 +2,7 @@
 part meaning
 
 import graph
-import ./manual { Action, Call, Draft, Mistake, DraftLine, Problem, RoutineLine, Use }
+import ./manual { Action, Call, Draft, DraftLine, Mistake, Problem, RoutineLine, Use }
 import ./template { MeantValue, Template, Value }
 
 const max_lines = 100_000
