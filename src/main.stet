@@ -7,7 +7,7 @@ import ./app { App }
 import ./browser { Browser }
 import ./findings { Findings }
 import ./manual { Manual }
-import ./report
+import ./report { Report }
 import ./session { Patience, Session }
 import ./stand_in { Seats, Simulated, StandIn }
 import ./turn { Turn }
@@ -48,12 +48,16 @@ Options is cli.Cli {
   manual as "MANUAL", app as "APP", folder as "FOLDER", sessions as "-j --sessions N"
 }
 
-table Exit     | code: u8 {
-  all_taken    | 0
-  broken_steps | 1
-  spoiled      | 1
-  not_started  | 2
-  lost_work    | 3
+table Exit      | code: u8 {
+  all_taken     | 0
+  needs_mending | 1  // a step is broken, or a picture is spoiled
+  not_started   | 2
+  lost_work     | 3
+}
+
+fn exit_after(report: Report) -> Exit {
+  if report.has_unsaved { return :lost_work }
+  if report.has_broken or report.has_spoiled { :needs_mending } else { :all_taken }
 }
 
 fn run(options: Options) -> u8 {
@@ -81,14 +85,12 @@ fn run(options: Options) -> u8 {
 
   // Nothing is saved until every session has finished, since a step may yet break above a picture.
   outcomes = book.pictures.map(picture => album.update(options.folder.path(), picture, findings))
-  io.write_stdout(report.text(options.manual.text(), book.pictures, outcomes, findings)) catch e {
+  report = Report(options.manual.text(), book.pictures, outcomes, findings)
+  io.write_stdout(report.text) catch e {
     return io.report(Exit.lost_work.code, "retake: the report is incomplete: {e}")
   }
 
-  if outcomes.any(outcome => outcome is :unsaved(_)) { return Exit.lost_work.code }
-  if not findings.broken.is_empty() { return Exit.broken_steps.code }
-  is_any_spoiled = book.pictures.any(picture => findings.spoiled_by(picture) is not none)
-  if is_any_spoiled { Exit.spoiled.code } else { Exit.all_taken.code }
+  exit_after(report).code
 }
 
 fn take_pictures(book: Manual, take design: App, options: Options) -> Findings {

@@ -5,13 +5,15 @@ import ./findings { BrokenStep, Findings }
 import ./fixes { Fix }
 import ./manual { Action, Picture }
 
+pub data Report { text: Text, has_unsaved: Bool, has_broken: Bool, has_spoiled: Bool }
+
 // `outcomes` has one for each picture.
-pub fn text(
+pub fn Report.new(
   manual_path: Str,
   pictures: [Picture],
   outcomes: [Outcome],
   findings: Findings,
-) -> Text {
+) -> Report {
   var lines = List<Text>()
   for index, picture in pictures { lines.push(picture_line(picture.name, outcomes[index])) }
   lines.append(findings.broken.map(step => broken_line(step, pictures)).sorted())
@@ -27,7 +29,12 @@ pub fn text(
 
   lines.extend(spoiled)
   lines.push(summary(outcomes, findings.broken.size, spoiled.size))
-  lines.map(line => "{printf.replace_control_chars(line)}\n").join("")
+  Report {
+    text: lines.map(line => "{printf.replace_control_chars(line)}\n").join(""),
+    has_unsaved: outcomes.any(outcome => outcome is :unsaved(_)),
+    has_broken: not findings.broken.is_empty(),
+    has_spoiled: not spoiled.is_empty(),
+  }
 }
 
 fn picture_line(name: Str, outcome: Outcome) -> Text {

@@ -11,7 +11,7 @@ test "pictures come in the manual's order, and then broken steps and bad undos, 
 
   pictures = manual_of(["y", "c", "ab", "x", "a", "abc"]).pictures
   outcomes = [Outcome.new, :kept, :missing, :unsaved("the disk is full"), :unchanged, :kept]
-  expect text("manual", pictures, outcomes, findings).lines() == [
+  expect Report("manual", pictures, outcomes, findings).text.lines() == [
     "new        y",
     "kept       c",
     "missing    ab",
@@ -39,7 +39,7 @@ test "spoiled pictures come last, in the manual's order, unless they're beneath 
 
   pictures = manual_of(["d", "b", "c", "a", "e", "f"]).pictures
   outcomes = [Outcome.new, :new, :kept, :unchanged, :unsaved("the disk is full"), :new]
-  expect text("manual", pictures, outcomes, findings).lines()[pictures.size..] == [
+  expect Report("manual", pictures, outcomes, findings).text.lines()[pictures.size..] == [
     "broken     click c: the session crashed (1 picture beneath it)",
     "bad undo   click y -> back: the session crashed",
     "spoiled    d: after undoing click x",
@@ -86,7 +86,7 @@ test "fix lines come between broken steps and bad undos, and count each picture 
 
   pictures = manual.parse(with_routines).pictures.reversed()
   outcomes = pictures.map(_ => Outcome.kept)
-  expect text("my\nmanual", pictures, outcomes, findings).lines()[pictures.size + 2..] == [
+  expect Report("my\nmanual", pictures, outcomes, findings).text.lines()[pictures.size + 2..] == [
     "broken     click b: the session crashed (1 picture beneath it)",
     "fix        my\u{fffd}manual:4 in start (2 pictures)",
     "fix        my\u{fffd}manual:11 in finish (1 picture)",
@@ -116,7 +116,7 @@ fn report_after(broken: [Picture], bad_undos: [Button]) -> Text {
     findings.add_failed_undo(FailedUndo { action: :click(button.name), by: :back, trouble: :gone })
   }
 
-  text("manual", [], [], findings)
+  Report("manual", [], [], findings).text
 }
 
 test "each trouble gets one line, however often and in whatever order it was found" (
@@ -133,7 +133,7 @@ test "each trouble gets one line, however often and in whatever order it was fou
 test "text from the app can't add a line to the report, or control the terminal" {
   var findings = Findings.new()
   findings.add_broken(BrokenStep { path: [], trouble: :refused("a\nnew        b\u{1b}[2J") })
-  expect text("manual", [], [], findings).lines()[0]
+  expect Report("manual", [], [], findings).text.lines()[0]
     == "broken     a fresh account: a\u{fffd}new        b\u{fffd}[2J (0 pictures beneath it)"
 }
 
