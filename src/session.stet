@@ -11,7 +11,13 @@ pub data Patience {
   settle: Duration,   // how long a screen has to stay still
 }
 
-pub type Trouble = refused(reason: Text) | timed_out | unsettled | gone | not_restored
+pub type Trouble =
+  | refused(reason: Text)
+  | timed_out
+  | unsettled
+  | gone
+  | not_restored  // an undo landed on another screen
+  | led_astray    // so did a `back`, but the browser's history may be to blame
 
 pub Trouble is Shown {
   fn text(self) -> Text {
@@ -20,23 +26,27 @@ pub Trouble is Shown {
       :timed_out => "it timed out"
       :unsettled => "the screen didn't settle"
       :gone => "the session crashed"
-      :not_restored => "it didn't bring back the screen"
+      :not_restored | :led_astray => "it didn't bring back the screen"
     }
   }
 }
 
 // `screens` has the settled screen of the fresh account, and the one after each action.
+//
+// An undo by a click, as of Cancel, may add to the browser's history. That puts the history in
+// doubt for each action that was done before it, since `back` may no longer undo that action.
 type Trail {
   actions: List<Action>,
   screens: List<Text>,
   undone: Set<Action> = Set(),
-  before_click: Size = 0,  // how many of the actions were done before the latest undo by a click
+  history_in_doubt: Size = 0,  // for this many of the actions, counting from the first
 }
   claim @screens.size == @actions.size + 1
-  claim @before_click <= @actions.size
+  claim @history_in_doubt <= @actions.size
 
-// The trail is none while the session is lost. Each method takes it out before it calls the
-// browser, and only puts it back once it knows what came of that, so other trouble leaves it lost.
+// The trail is none while the session is lost. A method takes it out before it calls the browser,
+// and only puts it back once it knows where the session stands. So a failure leaves the session
+// lost, unless it's the refusal of a recipe's action.
 pub type Session { pub readonly id: SessionId, patience: Patience, trail: Trail? = none }
 
 // A session is lost until its first reset.
@@ -61,9 +71,9 @@ pub fn Session.undone(self) -> Set<Action> {
   if @trail is some(trail) { trail.undone } else { Set() }
 }
 
-// Whether something has been undone by a click since the action at this position was done.
-pub fn Session.has_clicked_since(self, position: Size) -> Bool {
-  @trail is some(trail) and position < trail.before_click
+// Something has been undone by a click since the action at this position was done.
+spec fn Session.is_history_in_doubt(self, position: Size) -> Bool {
+  @trail is some(trail) and position < trail.history_in_doubt
 }
 
 // The screen that the session last settled on.
@@ -109,8 +119,8 @@ pub fn Session.perform(edit self, action: Action) {
   claim if succeeds { @has_undone() == (old self).has_undone() }
   claim if succeeds { identical(@undone(), (old self).undone()) }
   claim if succeeds and (old self).actions() is some(earlier) {
-    not @has_clicked_since(earlier.size) and every position in 0..earlier.size {
-      @has_clicked_since(position) == (old self).has_clicked_since(position)
+    not @is_history_in_doubt(earlier.size) and every position in 0..earlier.size {
+      @is_history_in_doubt(position) == (old self).is_history_in_doubt(position)
     }
   }
 
@@ -158,15 +168,24 @@ pub fn Session.undo(edit self, by: Action) {
 
   claim if succeeds and @actions() is some(actions) {
     every position in 0..actions.size {
-      @has_clicked_since(position) == (by is :click(_) or (old self).has_clicked_since(position))
+      @is_history_in_doubt(position)
+        == (by is :click(_) or (old self).is_history_in_doubt(position))
     }
   }
 
-  // This trouble means just that the undo was carried out, and another screen settled.
-  claim (fails Trouble.not_restored) == (any settled_screen(_, _) returned image {
-    earlier = (old self).screens()
-    image != earlier[earlier.size - 2]
-  })
+  // These two troubles mean just that the undo was carried out, and another screen settled.
+  claim (fails Trouble.not_restored or fails Trouble.led_astray)
+    == (any settled_screen(_, _) returned image {
+      earlier = (old self).screens()
+      image != earlier[earlier.size - 2]
+    })
+
+  // It was led astray exactly if it's a `back`, and the latest action's history is in doubt.
+  claim if fails Trouble.not_restored or fails Trouble.led_astray {
+    (old self).actions() is some(earlier)
+      and (fails Trouble.led_astray)
+        == (by is :back and (old self).is_history_in_doubt(earlier.size - 1))
+  }
 
   claim before Browser.act(id, sent) { id == old @id and sent == by }
   claim Browser.act.calls.size == 1
@@ -189,9 +208,15 @@ pub fn Session.undo(edit self, by: Action) {
   send(@id, by, @patience.timeout)
   screen = settled_screen(@id, @patience)
 
-  Trail { actions, screens, undone, before_click } = take trail
+  Trail { actions, screens, undone, history_in_doubt } = take trail
   left = actions.size - 1
-  if screen != screens[left] { fail Trouble.not_restored }
+  if screen != screens[left] {
+    fail if by is :back and left < history_in_doubt {
+      Trouble.led_astray
+    } else {
+      Trouble.not_restored
+    }
+  }
 
   var all_undone = undone
   all_undone.add(actions[left])
@@ -199,7 +224,7 @@ pub fn Session.undo(edit self, by: Action) {
     actions: actions[..left],
     screens: screens[..left + 1],
     undone: all_undone,
-    before_click: if by is :click(_) { left } else { min(before_click, left) },
+    history_in_doubt: if by is :click(_) { left } else { min(history_in_doubt, left) },
   }
 }
 

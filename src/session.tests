@@ -1,6 +1,6 @@
 import sim
 import ./browser { Frame }
-import ./fake_browser { FakeBrowser, Fault, patience }
+import ./fake_browser { FakeBrowser, Fault, Way, patience }
 import ./samples { clicks }
 
 with Browser = FakeBrowser.new()
@@ -103,6 +103,18 @@ test "an undo that doesn't bring back the screen leaves the session lost" {
   var session = session_after("ab")
   expect session.undo(:back) fails :not_restored
   expect session.actions() is none
+}
+
+test "a `back` is only led astray by an undo by a click since its action" {
+  (by, trouble) = each(
+    (Way.click, Trouble.led_astray),
+    (Way.fill, Trouble.not_restored),
+    (Way.back, Trouble.not_restored),
+  )
+  Browser.dead_ends.add("a")
+  var session = session_after("ab")
+  session.undo(by.action())
+  expect session.undo(:back) fails found and found == trouble
 }
 
 // A screen that changes with the clock, however often it's looked at. Each scene's image is its

@@ -181,23 +181,15 @@ fn try_step(edit session: Session, path: [Action], edit failures: [Int]) {
 fn try_undo(edit session: Session, action: Action, by: Action) {
   proved require session.actions() is some(done) and done.last() == action
 
-  // Every failure is reported, except a `back` that lands on another screen after an undo by a
-  // click.
+  // Every failure is reported, unless the undo may only have been led astray.
   claim (Found.add_failed_undo called)
-    == (Session.undo failed _
-      and not (Session.undo failed :not_restored
-        and by is :back
-        and (old session).actions() is some(done)
-        and (old session).has_clicked_since(done.size - 1)))
+    == (Session.undo failed _ and Session.undo never failed :led_astray)
 
+  claim before Session.undo(current, sent) { identical(current, old session) and sent == by }
   claim before Found.add_failed_undo(undo) { undo.action == action and undo.by == by }
 
-  // A click, as of Cancel, may have added to the browser's history, and so led `back` astray.
-  done = session.actions() else panic("a lost session has nothing to undo")
-  may_stray = by is :back and session.has_clicked_since(done.size - 1)
   session.undo(by) catch trouble {
-    if may_stray and trouble is :not_restored { return }
-    Found.add_failed_undo(FailedUndo { action, by, trouble })
+    if trouble is not :led_astray { Found.add_failed_undo(FailedUndo { action, by, trouble }) }
   }
 }
 
