@@ -22,7 +22,7 @@ claim never uses Session.undo except [worker.retake]
 claim never uses worker.Found.add_image except [worker.retake]
 claim never uses worker.Found.add_suspect except [worker.retake]
 claim never uses worker.Found.add_failed_undo except [worker.try_undo]
-claim never uses worker.Found.add_broken except [worker.try_reset, worker.try_step]
+claim never uses worker.Found.add_broken except [worker.follow_route]
 
 claim never uses files except [
   album.refuse_links,

@@ -72,7 +72,7 @@ fn take_round(edit team: [Session], tour: [Picture], undos: Undos, round: Round)
   }
 }
 
-// Goes on until the picture has been taken, or is beneath a broken step.
+// Takes the picture and files its image, unless it's beneath a broken step.
 fn retake(edit session: Session, picture: Picture, undos: Undos, round: Round) {
   proved require if round is :second { undos.is_empty() }
 
@@ -96,66 +96,94 @@ fn retake(edit session: Session, picture: Picture, undos: Undos, round: Round) {
       and identical(suspect.undone, taker.undone())
   }
 
-  // An action is only ever undone by the undo that the manual declares for it.
-  claim before Session.undo(current, by) {
-    current.actions() is some(done) and done.last() is some(latest) and undos.get(latest) == by
-  }
-
   // A picture is only given up if it's beneath a broken step.
   claim Found.add_image called
     or (round is :first and Found.add_suspect called)
     or last Found.is_blocked(picture: picture) returned true
 
-  // No undo gets around the rule for reporting its failure.
-  claim never uses Session.undo except [try_undo]
+  // The route is the only way to an undo, and it goes by these undos.
+  claim never uses Session.undo except [follow_route]
+  claim before follow_route(_, _, given) { identical(given, undos) }
 
+  // A second image has to come from a session that has undone nothing.
   if round is :second and session.has_undone() { session.abandon() }
 
-  var failures = List.filled(picture.recipe.size + 1, 0)  // by the length of the step's path
-  trusted = trusted_undos(session.actions() else [], undos)
-  while not Found.is_blocked(picture) {
-    invariant if round is :second { not session.has_undone() }
+  if not follow_route(edit session, picture, undos) { return }
 
-    // Once anything has failed, the session has undone nothing and has nothing to undo.
-    invariant failures.all(count => count == 0)
-      or (not session.has_undone() and picture.recipe.starts_with(session.actions() else []))
-
-    match route.next_move(session.actions(), session.has_undone(), picture.recipe, trusted) {
-      :take_picture => {
-        image = session.take_picture(picture.recipe)
-        if round is :first and session.has_undone() {
-          return Found.add_suspect(picture.name, Suspect { image, undone: session.undone() })
-        }
-
-        return Found.add_image(picture.name, image)
-      }
-      :reset => try_reset(edit session, edit failures)
-      :perform(index) => try_step(edit session, picture.recipe[..index + 1], edit failures)
-      :undo(action, by) => try_undo(edit session, action, by)
-    }
+  image = session.take_picture(picture.recipe)
+  if round is :first and session.has_undone() {
+    Found.add_suspect(picture.name, Suspect { image, undone: session.undone() })
+  } else {
+    Found.add_image(picture.name, image)
   }
 }
 
-fn try_reset(edit session: Session, edit failures: [Int]) {
-  claim before Found.add_broken(step) { step.path.is_empty() and Session.reset failed _ }
+// Brings the session to the picture's screen. Returns false if that's beneath a broken step.
+fn follow_route(edit session: Session, picture: Picture, undos: Undos) -> Bool {
+  claim if result { session.actions() == picture.recipe }
+  claim if not result { last Found.is_blocked(picture: picture) returned true }
+  claim if undos.is_empty() and not (old session).has_undone() { not session.has_undone() }
 
-  session.reset() catch trouble { count_failure(edit failures, [], trouble) }
+  // An action is only ever undone by the undo that the manual declares for it.
+  claim before Session.undo(current, by) {
+    current.actions() is some(done) and done.last() is some(latest) and undos.get(latest) == by
+  }
+
+  // No undo gets around the rule for reporting its failure.
+  claim never uses Session.undo except [try_undo]
+
+  // A step is only called broken once it has failed in a session that has undone nothing since its
+  // reset, and a fresh account only once a sign-up has failed.
+  claim before Found.add_broken(step) {
+    if step.path.is_empty() {
+      Session.reset failed _
+    } else {
+      try_step(path: step.path) returned :failed(_)
+    }
+  }
+
+  // A try that worked never counts toward a broken step.
+  claim before Failures.add(_, path, _) {
+    path.is_empty() or (last try_step(path: path) returned outcome and outcome is not :worked)
+  }
+
+  var failures = Failures {}
+  trusted = trusted_undos(session.actions() else [], undos)
+  while not Found.is_blocked(picture) {
+    invariant if undos.is_empty() and not (old session).has_undone() { not session.has_undone() }
+
+    // Once anything has failed, the session has undone nothing and has nothing to undo.
+    invariant failures.is_empty()
+      or (not session.has_undone() and picture.recipe.starts_with(session.actions() else []))
+
+    match route.next_move(session.actions(), session.has_undone(), picture.recipe, trusted) {
+      :take_picture => return true
+      :reset => session.reset() catch trouble { failures.add([], trouble) }
+      :perform(index) => {
+        path = picture.recipe[..index + 1]
+        match try_step(edit session, path) {
+          :worked => {}
+          :failed(trouble) | :failed_after_undo(trouble) => failures.add(path, trouble)
+        }
+      }
+      :undo(action, by) => try_undo(edit session, action, by)
+    }
+  }
+
+  false
 }
 
+type Try = worked | failed(Trouble) | failed_after_undo(Trouble)
+
 // Tries the last action of a path, in a session that has done the others.
-fn try_step(edit session: Session, path: [Action], edit failures: [Int]) {
+fn try_step(edit session: Session, path: [Action]) -> Try {
   proved require session.actions() is some(done)
     and path.size == done.size + 1
     and path.starts_with(done)
   proved require if path[path.size - 1] is :back { not session.has_undone() }
-  proved require if session.has_undone() { failures.all(count => count == 0) }
 
-  // A step is only called broken once it has failed in a session that has undone nothing since its
-  // reset.
-  claim before Found.add_broken(step) {
-    step.path == path
-      and Session.perform(action: path[path.size - 1]) failed _
-      and not (old session).has_undone()
+  claim if result is :failed(_) {
+    Session.perform(action: path[path.size - 1]) failed _ and not (old session).has_undone()
   }
 
   // A refusal leaves such a session where it was. Any other failure leaves a session lost.
@@ -168,13 +196,18 @@ fn try_step(edit session: Session, path: [Action], edit failures: [Int]) {
   }
 
   // An action that works neither loses its session nor counts toward a broken step.
-  claim if Session.perform never failed { session.actions() == path and failures == old failures }
+  claim if Session.perform never failed { session.actions() == path and result is :worked }
 
+  has_undone = session.has_undone()
   session.perform(path[path.size - 1]) catch trouble {
+    if not has_undone { return :failed(trouble) }
+
     // An undo may be to blame, so the other tries are from a fresh account.
-    if session.has_undone() { session.abandon() }
-    count_failure(edit failures, path, trouble)
+    session.abandon()
+    return :failed_after_undo(trouble)
   }
+
+  :worked
 }
 
 // Undoes the session's latest action.
@@ -215,7 +248,13 @@ fn trusted_undos(actions: [Action], declared: Undos) -> Undos {
   trusted
 }
 
-fn count_failure(edit failures: [Int], path: [Action], trouble: Trouble) {
-  failures[path.size] += 1
-  if failures[path.size] == max_tries { Found.add_broken(BrokenStep { path, trouble }) }
+// How often each step has failed on the way to one picture. A sign-up's path is empty.
+type Failures { by_path: Map<List<Action>, Int> = Map() }
+
+spec fn Failures.is_empty(self) -> Bool { @by_path.is_empty() }
+
+fn Failures.add(edit self, path: [Action], trouble: Trouble) {
+  edit count = @by_path.get_or_insert(path, 0)
+  count += 1
+  if count == max_tries { Found.add_broken(BrokenStep { path, trouble }) }
 }
