@@ -18,8 +18,9 @@ table Condition | hangs: Size | crashes: Size {
   removed       | 0           | 0
 }
 
-// A button may open a screen, and may leave its label as a mark that every screen shows. `back`
-// doesn't remove a mark, so some of the declared undos are bad ones.
+// A button may open a screen, and may leave its label as a mark. Every screen shows the mark,
+// except that the home screen may hide it. `back` doesn't remove a mark, so some of the declared
+// undos are bad ones.
 data Control { opens: Place?, leaves_mark: Bool, condition: Condition }
 data Page { controls: [Control; 3], load_ms: Delay, slide_ms: Delay }
 pub data Design { pages: [Page; 3] }

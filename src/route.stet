@@ -20,12 +20,8 @@ pub fn next_move(done: [Action]?, has_undone: Bool, recipe: [Action], undos: Und
   // A recipe's `back` never comes after an undo.
   claim if result is :perform(index) and recipe[index] is :back { not has_undone }
 
-  // Apart from that, a session never starts over while undoing would do.
-  claim if done is some(actions) and actions.all(action => undos.has(action)) {
-    recipe.has(:back) or result is not :reset
-  }
-
-  // That holds even if it shares steps with the recipe that have no undo, and it keeps those steps.
+  // A session starts over only for that, or if an action in its way has no undo. It keeps the steps
+  // that it shares with the recipe, even those that have none.
   claim if done is some(actions) {
     (result is :reset)
       == (is_stuck(actions, recipe, undos)

@@ -1,5 +1,6 @@
 #!/bin/sh
-# Runs the README's example with the built program, $PROGRAM, in an empty folder.
+# Runs the README's example with the built program, $PROGRAM, in an empty folder. Then it puts real
+# links among those pictures, and checks that each is refused.
 set -e
 demo=$(dirname "$0")/../demo
 
