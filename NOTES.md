@@ -38,13 +38,10 @@ None.
   long a value at the `do` that gives it, and one with two different undos at a routine's `undo`.
 
 ### Broken steps
-- A step is an action together with all those that lead up to it, so one action that fails in two
-  branches is two broken steps.
 - A step's three failures have to come on the way to one taking of a picture. They may be of any
   kinds, and the last is reported. Failures in different sessions don't add up, so a button that
   crashes just three times is broken with one session, and may pass with four.
 - If a session can't get a fresh account in three tries, that's a broken step above every picture.
-- Every screen on the way has to settle, and not only those that are pictured.
 - A step can break late, even in a second taking. The pictures beneath it then keep their old files,
   even those that had been retaken already, and none of them is taken again.
 
